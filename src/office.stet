@@ -1,0 +1,27 @@
+// The routes that the permitting office's system calls.
+import error
+import json { Json }
+import server/http { Created, Reply, Request, Response, SignedIn }
+import server/verbs { Verbs }
+import ./bridges { Route }
+import ./permits { Permit, PermitNumber }
+import ./state { database }
+
+pub fn add_routes(edit router: http.Router<Text>) {
+  // This fits the longest route, even if every character of its names is escaped.
+  router.with(http.Options { max_body: 16 << 20 }, group => group.write("POST /permits", post))
+}
+
+data NewPermit is Json { number: PermitNumber, expires_at: Moment, route: Route }
+data Posted is Json { number: Text }
+
+fn post(caller: SignedIn<Text>, request: Request, new: NewPermit) -> Response {
+  database.write(request, caller, (state, _) => {
+    if state.permits.has(new.number) {
+      fail error.conflict("A permit already has this number.", code: "number_taken")
+    }
+
+    state.permits.insert(new.number, Permit { route: new.route, expires_at: new.expires_at })
+    Created(Posted { number: new.number }).respond()
+  })
+}

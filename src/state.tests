@@ -1,0 +1,29 @@
+// These tests break each rule in `State.rules` on purpose. The routes never do, so nothing else
+// would notice if a rule were weakened or removed.
+import ./bridges { Bridge }
+
+const issued = Permit {
+  route: [Bridge { name: "Mill Creek", speed_mph: 30, lanes: Set.of([1]), escorts: 1 }],
+  expires_at: Moment.epoch() + 24h,
+}
+
+// Returns whether the rules let a change take one permit's row from `was` to `becomes`.
+fn is_allowed(was: Permit?, becomes: Permit?) -> Bool {
+  var before = State {}, tx = saved_state.fake_tx("clerk", Moment.epoch())
+  if was is some(permit) { before.permits.insert("OS-1", permit) }
+  var after = copy before
+  match becomes {
+    some(permit) => after.permits.put("OS-1", permit)
+    none => after.permits.remove("OS-1")
+  }
+
+  saved_state.run_rules(before, after, edit tx)
+  tx.broken_rule is none
+}
+
+test "a permit is never removed or altered" {
+  expect is_allowed(none, issued)
+  expect not is_allowed(issued, none)
+  expect not is_allowed(issued, Permit { ..issued, route: [] })
+  expect not is_allowed(issued, Permit { ..issued, expires_at: issued.expires_at + 1h })
+}
