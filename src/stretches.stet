@@ -1,0 +1,60 @@
+// Groups a route's neighboring bridges into stretches.
+import ./bridges { Bridge, Escorts, Lanes, Speed }
+
+pub data Conditions { speed_mph: Speed, lanes: Lanes, escorts: Escorts }
+
+pub data Stretch { conditions: Conditions, bridges: List<Bridge> } where bridges.size > 0
+
+// Bridges match only if all their conditions are the same (see NOTES.md), so the conditions that a
+// stretch's bridges share are also the strictest of each kind.
+pub fn merge(route: [Bridge]) -> List<Stretch> {
+  claim covers_in_order(result, route)
+  claim every stretch in result { is_strict_enough(stretch) and is_fair(stretch) }
+  claim neighbors_differ(result)
+
+  var stretches = List<Stretch>()
+  for done, bridge in route {
+    invariant covers_in_order(stretches, route[..done])
+
+    conditions = Conditions {
+      speed_mph: bridge.speed_mph,
+      lanes: bridge.lanes,
+      escorts: bridge.escorts,
+    }
+
+    if edit stretches.last() is some(last) and last.conditions == conditions {
+      last.bridges.push(bridge)
+    } else {
+      stretches.push(Stretch { conditions, bridges: [bridge] })
+    }
+  }
+
+  stretches
+}
+
+// Every bridge is in exactly one stretch, and the route's order is kept.
+pub spec fn covers_in_order(stretches: [Stretch], route: [Bridge]) -> Bool {
+  identical(stretches.flat_map(stretch => stretch.bridges), route)
+}
+
+// A load that obeys the stretch obeys each of its bridges.
+pub spec fn is_strict_enough(stretch: Stretch) -> Bool {
+  every bridge in stretch.bridges {
+    stretch.conditions.speed_mph <= bridge.speed_mph
+      and bridge.lanes.has_all(stretch.conditions.lanes)
+      and stretch.conditions.escorts >= bridge.escorts
+  }
+}
+
+// A load that obeys the bridge that it's on can't be cited for breaking the stretch's conditions.
+pub spec fn is_fair(stretch: Stretch) -> Bool {
+  every bridge in stretch.bridges {
+    bridge.speed_mph <= stretch.conditions.speed_mph
+      and stretch.conditions.lanes.has_all(bridge.lanes)
+      and bridge.escorts >= stretch.conditions.escorts
+  }
+}
+
+pub spec fn neighbors_differ(stretches: [Stretch]) -> Bool {
+  every i in 1..stretches.size { stretches[i - 1].conditions != stretches[i].conditions }
+}
