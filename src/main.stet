@@ -11,11 +11,13 @@ import server/members
 import server/saved_state
 import ./accounts
 import ./office
+import ./roadside
 import ./state { database }
 
 fn add_routes(edit router: http.Router<Text>) {
   accounts.add_routes(edit router)
   office.add_routes(edit router)
+  roadside.add_routes(edit router)
   router.health("/healthz", () => true)
 }
 

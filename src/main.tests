@@ -1,7 +1,7 @@
 // These tests run the real server on a simulated network, disk and clock. Each starts on
 // 2027-03-01, just after 09:00 UTC.
 import tasks
-import server/scenarios { Reply, TestClient, anonymous, as_user, kill, start, stored_rows }
+import server/scenarios { Reply, TestClient, anonymous, as_user, kill, start, stored_rows, wait }
 
 with scenarios
 
@@ -82,5 +82,70 @@ test "a permit that makes no sense is refused" {
     expect post_permit(office, "OS-1", "null").status() == 400
     expect post_permit(office, "OS-1", expires_at: "2027-03-05").status() == 400
     expect stored_rows("permits").is_empty()
+  })
+}
+
+fn page_of(number: Str) -> Reply { anonymous().get("/permits/{number}") }
+
+// What an officer reads on a page, from top to bottom, with a | between its parts.
+fn words_on(page: Reply) -> Text {
+  body = page.body.cut_text("<body>").1 else panic("the page has no body")
+  parts = body.split('<').map(part => copy (part.cut('>').1 else part).trim())
+  parts.filter(part => not part.is_empty()).join(" | ")
+}
+
+test "the page lists a permit's stretches in the route's order" {
+  with_server(() => {
+    page = anonymous().get(post_permit(admin(), "OS-1").text_at("page"))
+    expect page.status() == 200 and page.header("cache-control").contains("no-store")
+    expect words_on(page).starts_with(
+      [
+        "IN FORCE | Permit OS-1 is in force until 2027-03-05 17:00 UTC.",
+        "Stretch 1 of 3: Mill Creek to Elm Street",
+        "Speed limit | 45 mph | Allowed lanes | 1, 2 | Escorts | 0 | Mill Creek | Elm Street",
+        "Stretch 2 of 3: Green River",
+        "Speed limit | 10 mph | Allowed lanes | 2 | Escorts | 2",
+        "Stretch 3 of 3: Rail Yard",
+        "Speed limit | 45 mph | Allowed lanes | 1, 2 | Escorts | 0",
+        "Lane 1 is the rightmost",
+      ].join(" | ")
+    )
+  })
+}
+
+test "an expired permit's page says so first, and lists no stretches" {
+  with_server(() => {
+    expect post_permit(admin(), "OS-1", expires_at: "2027-03-01T05:00:00-05:00").status() == 201
+    wait(59m)
+    expect words_on(page_of("OS-1")).starts_with("IN FORCE")
+    wait(1m)
+    page = page_of("OS-1")
+    expect page.contains("<title>EXPIRED: permit OS-1</title>")
+    expect words_on(page).starts_with("EXPIRED | Permit OS-1 expired at 2027-03-01 10:00 UTC.")
+    expect not page.contains("Stretch") and not page.contains("Mill Creek")
+  })
+}
+
+test "a number that was never posted gets a page that says so" {
+  with_server(() => {
+    page = page_of("OS-404")
+    expect page.status() == 404 and page.header("cache-control").contains("no-store")
+    expect words_on(page).starts_with("NOT FOUND")
+  })
+}
+
+test "a route with no bridges has a page that says so" {
+  with_server(() => {
+    expect post_permit(admin(), "OS-1", "[]").status() == 201
+    expect page_of("OS-1").contains("This route crosses no bridges.")
+  })
+}
+
+test "a bridge's name can't add markup to the page" {
+  with_server(() => {
+    route = `[{"name":"<h1>REVOKED</h1>","speed_mph":45,"lanes":[1],"escorts":0}]`
+    expect post_permit(admin(), "OS-1", route).status() == 201
+    page = page_of("OS-1")
+    expect page.body.contains("&lt;h1&gt;REVOKED") and not page.body.contains("<h1>REVOKED")
   })
 }

@@ -13,7 +13,7 @@ pub fn add_routes(edit router: http.Router<Text>) {
 }
 
 data NewPermit is Json { number: PermitNumber, expires_at: Moment, route: Route }
-data Posted is Json { number: Text }
+data Posted is Json { number: Text, page: Text }
 
 fn post(caller: SignedIn<Text>, request: Request, new: NewPermit) -> Response {
   database.write(request, caller, (state, _) => {
@@ -22,6 +22,6 @@ fn post(caller: SignedIn<Text>, request: Request, new: NewPermit) -> Response {
     }
 
     state.permits.insert(new.number, Permit { route: new.route, expires_at: new.expires_at })
-    Created(Posted { number: new.number }).respond()
+    Created(Posted { number: new.number, page: "/permits/{new.number}" }).respond()
   })
 }

@@ -1,5 +1,6 @@
-// An issued permit.
+// An issued permit, and whether it's in force.
 import ./bridges { Route }
+import ./stretches { Stretch }
 
 const number_characters = ascii_set_where(c => c is 'A'..='Z' | '0'..='9' | '-')
 
@@ -9,3 +10,14 @@ pub type PermitNumber = Text
     "must be 1 to 40 capital letters, digits or hyphens"
 
 pub data Permit { route: Route, expires_at: Moment }
+
+// Only a permit that's in force has stretches to show.
+pub type Standing = in_force(List<Stretch>) | expired
+
+pub fn Permit.standing(self, now: Moment) -> Standing {
+  claim (result is :expired) == (now >= @expires_at)
+  claim if result is :in_force(merged) { stretches.are_right_for(merged, @route) }
+
+  if now >= @expires_at { return :expired }
+  :in_force(stretches.merge(@route))
+}

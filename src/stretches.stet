@@ -5,12 +5,18 @@ pub data Conditions { speed_mph: Speed, lanes: Lanes, escorts: Escorts }
 
 pub data Stretch { conditions: Conditions, bridges: List<Bridge> } where bridges.size > 0
 
+pub fn Stretch.first_bridge(self) -> Str { @bridges[0].name }
+pub fn Stretch.last_bridge(self) -> Str { @bridges[@bridges.size - 1].name }
+
+// The allowed lanes from right to left, as in "1, 2".
+pub fn Conditions.lane_list(self) -> Text {
+  @lanes.keys().sorted().map(lane => "{lane}").join(", ")
+}
+
 // Bridges match only if all their conditions are the same (see NOTES.md), so the conditions that a
 // stretch's bridges share are also the strictest of each kind.
 pub fn merge(route: [Bridge]) -> List<Stretch> {
-  claim covers_in_order(result, route)
-  claim every stretch in result { is_strict_enough(stretch) and is_fair(stretch) }
-  claim neighbors_differ(result)
+  claim are_right_for(result, route)
 
   var stretches = List<Stretch>()
   for done, bridge in route {
@@ -32,13 +38,19 @@ pub fn merge(route: [Bridge]) -> List<Stretch> {
   stretches
 }
 
+pub spec fn are_right_for(stretches: [Stretch], route: [Bridge]) -> Bool {
+  covers_in_order(stretches, route)
+    and neighbors_differ(stretches)
+    and every stretch in stretches { is_strict_enough(stretch) and is_fair(stretch) }
+}
+
 // Every bridge is in exactly one stretch, and the route's order is kept.
-pub spec fn covers_in_order(stretches: [Stretch], route: [Bridge]) -> Bool {
+spec fn covers_in_order(stretches: [Stretch], route: [Bridge]) -> Bool {
   identical(stretches.flat_map(stretch => stretch.bridges), route)
 }
 
 // A load that obeys the stretch obeys each of its bridges.
-pub spec fn is_strict_enough(stretch: Stretch) -> Bool {
+spec fn is_strict_enough(stretch: Stretch) -> Bool {
   every bridge in stretch.bridges {
     stretch.conditions.speed_mph <= bridge.speed_mph
       and bridge.lanes.has_all(stretch.conditions.lanes)
@@ -47,7 +59,7 @@ pub spec fn is_strict_enough(stretch: Stretch) -> Bool {
 }
 
 // A load that obeys the bridge that it's on can't be cited for breaking the stretch's conditions.
-pub spec fn is_fair(stretch: Stretch) -> Bool {
+spec fn is_fair(stretch: Stretch) -> Bool {
   every bridge in stretch.bridges {
     bridge.speed_mph <= stretch.conditions.speed_mph
       and stretch.conditions.lanes.has_all(bridge.lanes)
@@ -55,6 +67,6 @@ pub spec fn is_fair(stretch: Stretch) -> Bool {
   }
 }
 
-pub spec fn neighbors_differ(stretches: [Stretch]) -> Bool {
+spec fn neighbors_differ(stretches: [Stretch]) -> Bool {
   every i in 1..stretches.size { stretches[i - 1].conditions != stretches[i].conditions }
 }

@@ -1,0 +1,110 @@
+// The pages that officers read at the roadside. They need no sign-in and no scripts, and each is a
+// single request, since the signal may be poor.
+import markup
+import time
+import server/http { Anyone, Request, Response }
+import server/page
+import server/verbs { Verbs }
+import ./permits { Permit }
+import ./state { database }
+import ./stretches { Stretch }
+
+const style: Html = embed "style.html"
+
+pub fn add_routes(edit router: http.Router<Text>) { router.read("GET /permits/:number", show) }
+
+fn show(_: Anyone, request: Request, number: Str) -> Response {
+  now = Clock.now()
+  response = database.read(request, state => match state.permits.get(number) {
+    some(permit) => page.html(200, permit_page(number, permit, now))
+    none => page.html(404, missing_page())
+  })
+
+  // A stored copy could show a permit as in force after it has ended.
+  response.header("cache-control", "no-store")
+}
+
+fn permit_page(number: Str, permit: Permit, now: Moment) -> Html {
+  expiry = in_utc(permit.expires_at)
+  match permit.standing(now) {
+    :in_force(merged) => in_force_page(number, expiry, merged, now)
+    :expired => ended_page("EXPIRED", number, "expired at {expiry}", now)
+  }
+}
+
+fn in_force_page(number: Str, expiry: Str, merged: [Stretch], now: Moment) -> Html {
+  var sections = List<Html>()
+  for index, stretch in merged {
+    sections.push(stretch_section(stretch, index + 1, merged.size))
+  }
+
+  if merged.is_empty() { sections.push("<p>This route crosses no bridges.</p>") }
+
+  document(
+    "IN FORCE: permit {number}",
+    """
+      <header class="in-force"><h1>IN FORCE</h1><p>Permit {number} is in force until {expiry}.</p></header>
+      <main>{sections}</main>
+      <footer><p>Lane 1 is the rightmost in the direction of travel.</p>{checked_at(now)}</footer>
+      """,
+  )
+}
+
+fn ended_page(status: Str, number: Str, ending: Str, now: Moment) -> Html {
+  document(
+    "{status}: permit {number}",
+    """
+      <header class="not-in-force"><h1>{status}</h1><p>Permit {number} {ending}.</p></header>
+      <main><p>It no longer allows travel on any part of its route.</p></main>
+      <footer>{checked_at(now)}</footer>
+      """,
+  )
+}
+
+// This doesn't repeat the number, or a made-up link could put any words on the office's page.
+fn missing_page() -> Html {
+  document(
+    "NOT FOUND",
+    """
+      <header><h1>NOT FOUND</h1><p>The permitting office has posted no permit with that number.</p></header>
+      """,
+  )
+}
+
+fn stretch_section(stretch: Stretch, position: Int, total: Int) -> Html {
+  var extent = copy stretch.first_bridge(), bridge_list: Html = ""
+  if stretch.bridges.size > 1 {
+    extent.add(" to {stretch.last_bridge()}")
+    var items = List<Html>()
+    for bridge in stretch.bridges { items.push("<li>{bridge.name}</li>") }
+    bridge_list = "<ul>{items}</ul>"
+  }
+
+  conditions = stretch.conditions
+  """
+    <section><h2>Stretch {position} of {total}: {extent}</h2><dl>
+    <div><dt>Speed limit</dt><dd>{conditions.speed_mph} mph</dd></div>
+    <div><dt>Allowed lanes</dt><dd>{conditions.lane_list()}</dd></div>
+    <div><dt>Escorts</dt><dd>{conditions.escorts}</dd></div>
+    </dl>{bridge_list}</section>
+    """
+}
+
+// A page may be left open, so it says how old it is.
+fn checked_at(now: Moment) -> Html { "<p>Checked at {in_utc(now)}. Reload to check again.</p>" }
+
+fn document(title: Str, body: Html) -> Html {
+  """
+    <!doctype html>
+    <html lang="en"><head><meta charset="utf-8">
+    <meta name="viewport" content="width=device-width, initial-scale=1">
+    <meta name="robots" content="noindex">
+    <title>{title}</title>{style}</head>
+    <body>{body}</body></html>
+    """
+}
+
+fn in_utc(moment: Moment) -> Text {
+  clock = time.time_of_day(moment)
+  "{time.date(moment)} {clock.hour.zero_pad(2)}:{clock.minute.zero_pad(2)} UTC"
+}
