@@ -149,3 +149,69 @@ test "a bridge's name can't add markup to the page" {
     expect page.body.contains("&lt;h1&gt;REVOKED") and not page.body.contains("<h1>REVOKED")
   })
 }
+
+fn revoke(client: TestClient, number: Str) -> Reply { client.post("/permits/{number}/revoke", "") }
+
+test "a revoked permit's page says so first, and lists no stretches" {
+  with_server(() => {
+    office = admin()
+    for number in ["OS-1", "OS-2"] { expect post_permit(office, number).status() == 201 }
+    wait(5m)
+    expect revoke(office, "OS-1").status() == 200
+    page = page_of("OS-1")
+    expect page.contains("<title>REVOKED: permit OS-1</title>")
+    expect words_on(page).starts_with("REVOKED | Permit OS-1 was revoked at 2027-03-01 09:05 UTC.")
+    expect not page.contains("Stretch") and not page.contains("Mill Creek")
+    expect words_on(page_of("OS-2")).starts_with("IN FORCE")
+  })
+}
+
+test "a revocation isn't moved by another, or undone by posting the permit again" {
+  with_server(() => {
+    office = admin()
+    expect post_permit(office, "OS-1").status() == 201
+    first = revoke(office, "OS-1")
+    wait(1h)
+    expect revoke(office, "OS-1").text_at("revoked_at") == first.text_at("revoked_at")
+    expect post_permit(office, "OS-1").status() == 409
+    expect words_on(page_of("OS-1")).starts_with("REVOKED")
+  })
+}
+
+test "only the office can revoke, and only a permit that it has posted" {
+  with_server(() => {
+    office = admin()
+    expect revoke(office, "OS-1").status() == 404
+    expect post_permit(office, "OS-1").status() == 201
+    expect revoke(anonymous(), "OS-1").status() == 401
+    expect words_on(page_of("OS-1")).starts_with("IN FORCE")
+  })
+}
+
+// Each of the next two runs many times, with a crash, a power loss, a full disk or a failed sync at
+// each write in turn.
+test "whatever fails, an acknowledged permit is kept and a retry succeeds" {
+  with_server(() => {
+    office = admin().with_header("idempotency-key", "k")
+    reply = simulate(() => post_permit(office, "OS-1"))
+    if reply.end is :status(201) { expect page_of("OS-1").contains("Rail Yard") }
+    expect post_permit(office, "OS-1").status() == 201
+    expect page_of("OS-1").contains("Rail Yard")
+  })
+}
+
+test "whatever fails, an acknowledged revocation is kept and a retry succeeds" {
+  with_server(() => {
+    office = admin()
+    expect post_permit(office, "OS-1").status() == 201
+    replies = simulate(() => tasks.map_index(2, _ => revoke(office, "OS-1")))
+    if replies.any(reply => reply.end is :status(200)) {
+      expect words_on(page_of("OS-1")).starts_with("REVOKED")
+    }
+
+    revoked_at = revoke(office, "OS-1").text_at("revoked_at")
+    for reply in replies {
+      if reply.end is :status(200) { expect reply.text_at("revoked_at") == revoked_at }
+    }
+  })
+}

@@ -10,6 +10,7 @@ import ./state { database }
 pub fn add_routes(edit router: http.Router<Text>) {
   // This fits the longest route, even if every character of its names is escaped.
   router.with(http.Options { max_body: 16 << 20 }, group => group.write("POST /permits", post))
+  router.write("POST /permits/:number/revoke", revoke)
 }
 
 data NewPermit is Json { number: PermitNumber, expires_at: Moment, route: Route }
@@ -23,5 +24,18 @@ fn post(caller: SignedIn<Text>, request: Request, new: NewPermit) -> Response {
 
     state.permits.insert(new.number, Permit { route: new.route, expires_at: new.expires_at })
     Created(Posted { number: new.number, page: "/permits/{new.number}" }).respond()
+  })
+}
+
+data Revoked is Json { number: Text, revoked_at: Moment }
+
+// Revoking a permit again changes nothing, so a script can safely retry.
+fn revoke(caller: SignedIn<Text>, request: Request, number: PermitNumber) -> Response {
+  database.write(request, caller, (state, tx) => {
+    tx.allow_when_full()
+    permit = error.found(state.permits.get(number))
+    revoked_at = permit.revoked_at else tx.now
+    if permit.revoked_at is none { state.permits.put(number, Permit { ..permit, revoked_at }) }
+    http.json_of(200, Revoked { number, revoked_at })
   })
 }

@@ -9,15 +9,18 @@ pub type PermitNumber = Text
   where 1 <= it.size <= 40 and it.bytes.all(c => number_characters.has(c)),
     "must be 1 to 40 capital letters, digits or hyphens"
 
-pub data Permit { route: Route, expires_at: Moment }
+pub data Permit { route: Route, expires_at: Moment, revoked_at: Moment? = none }
 
 // Only a permit that's in force has stretches to show.
-pub type Standing = in_force(List<Stretch>) | expired
+pub type Standing = in_force(List<Stretch>) | revoked(Moment) | expired
 
 pub fn Permit.standing(self, now: Moment) -> Standing {
-  claim (result is :expired) == (now >= @expires_at)
+  claim (result is :revoked(_)) == (@revoked_at is not none)
+  claim (result is :in_force(_)) == (@revoked_at is none and now < @expires_at)
   claim if result is :in_force(merged) { stretches.are_right_for(merged, @route) }
 
+  // This ignores `now`, so that setting the clock back can't undo a revocation.
+  if @revoked_at is some(moment) { return :revoked(moment) }
   if now >= @expires_at { return :expired }
   :in_force(stretches.merge(@route))
 }

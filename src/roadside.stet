@@ -28,6 +28,7 @@ fn permit_page(number: Str, permit: Permit, now: Moment) -> Html {
   expiry = in_utc(permit.expires_at)
   match permit.standing(now) {
     :in_force(merged) => in_force_page(number, expiry, merged, now)
+    :revoked(moment) => ended_page("REVOKED", number, "was revoked at {in_utc(moment)}", now)
     :expired => ended_page("EXPIRED", number, "expired at {expiry}", now)
   }
 }

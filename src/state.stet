@@ -17,8 +17,18 @@ pub State is saved_state.Stored {
     // A new table won't compile until it's listed here.
     State { permits } = after
 
-    as_posted = permits.all_old_rows(before.permits, _ => false)
+    as_posted = permits.all_changes(before.permits, (_, old_permit, new_permit) => {
+      was = old_permit else return true
+      new_permit is some(permit)
+        and permit.route == was.route
+        and permit.expires_at == was.expires_at
+    })
+
     kept_as_posted = tx.keeps_rule("a permit is never removed or altered", as_posted)
     proved require kept_as_posted
+
+    final = permits.all_old_rows(before.permits, permit => permit.revoked_at is none)
+    kept_final = tx.keeps_rule("a revocation is final", final)
+    proved require kept_final
   }
 }

@@ -27,3 +27,10 @@ test "a permit is never removed or altered" {
   expect not is_allowed(issued, Permit { ..issued, route: [] })
   expect not is_allowed(issued, Permit { ..issued, expires_at: issued.expires_at + 1h })
 }
+
+test "a revocation is final" {
+  revoked = Permit { ..issued, revoked_at: Moment.epoch() }
+  expect is_allowed(issued, revoked)
+  expect not is_allowed(revoked, issued)
+  expect not is_allowed(revoked, Permit { ..issued, revoked_at: Moment.epoch() + 1h })
+}
