@@ -1,5 +1,6 @@
 // These tests run the real server on a simulated network, disk and clock. Each starts on
 // 2027-03-01, just after 09:00 UTC.
+import json
 import tasks
 import server/scenarios { Reply, TestClient, anonymous, as_user, kill, start, stored_rows, wait }
 
@@ -213,5 +214,61 @@ test "whatever fails, an acknowledged revocation is kept and a retry succeeds" {
     for reply in replies {
       if reply.end is :status(200) { expect reply.text_at("revoked_at") == revoked_at }
     }
+  })
+}
+
+fn new_key(client: TestClient, password: Str = "a long password") -> Reply {
+  client.post("/keys", json.object().put("label", "issuing").put("password", password).finish())
+}
+
+fn script_with(key: Reply) -> TestClient {
+  as_user("script").with_header("authorization", "Bearer {key.text_at("key")}")
+}
+
+test "a key posts and revokes permits until it's revoked itself" {
+  with_server(() => {
+    office = admin()
+    key = new_key(office)
+    script = script_with(key)
+    expect post_permit(script, "OS-1").status() == 201
+    expect revoke(script, "OS-1").status() == 200
+
+    listed = office.get("/keys")
+    expect listed.text_at("keys.0.id") == key.text_at("id")
+    expect not listed.contains(key.text_at("key"))
+
+    expect post_permit(script, "OS-2").status() == 201
+    expect office.delete("/keys/{key.text_at("id")}").status() == 204
+    expect post_permit(script, "OS-3").status() == 401
+    expect revoke(script, "OS-2").status() == 401
+  })
+}
+
+test "only an admin manages keys, and making one takes their password" {
+  with_server(() => {
+    office = admin()
+    expect new_key(office, "a wrong password").status() == 403
+    key = new_key(office)
+    for client in [anonymous(), script_with(key)] {
+      expect new_key(client).status() == 401
+      expect client.get("/keys").status() == 401
+      expect client.delete("/keys/{key.text_at("id")}").status() == 401
+    }
+  })
+}
+
+test "a new password or a logout ends the admin's session, and not the office's keys" {
+  with_server(() => {
+    office = admin()
+    script = script_with(new_key(office))
+    changed =
+      office.post("/password", `{"password":"a long password","new_password":"a longer password"}`)
+    expect office.get("/keys").status() == 401
+
+    renewed = as_user("admin").with_login(changed)
+    expect new_key(renewed, "a longer password").status() == 201
+    expect renewed.post("/logout", "").status() == 204
+    expect renewed.get("/keys").status() == 401
+    expect post_permit(script, "OS-1").status() == 201
   })
 }

@@ -3,14 +3,17 @@ import error
 import json { Json }
 import server/http { Created, Reply, Request, Response, SignedIn }
 import server/verbs { Verbs }
+import ./accounts
 import ./bridges { Route }
 import ./permits { Permit, PermitNumber }
 import ./state { database }
 
 pub fn add_routes(edit router: http.Router<Text>) {
-  // This fits the longest route, even if every character of its names is escaped.
-  router.with(http.Options { max_body: 16 << 20 }, group => group.write("POST /permits", post))
-  router.write("POST /permits/:number/revoke", revoke)
+  router.with(accounts.admin_or_key, office => {
+    // This fits the longest route, even if every character of its names is escaped.
+    office.with(http.Options { max_body: 16 << 20 }, group => group.write("POST /permits", post))
+    office.write("POST /permits/:number/revoke", revoke)
+  })
 }
 
 data NewPermit is Json { number: PermitNumber, expires_at: Moment, route: Route }
