@@ -1,5 +1,6 @@
 // These tests run the real server on a simulated network, disk and clock. Each starts on
 // 2027-03-01, just after 09:00 UTC.
+import csv
 import json
 import tasks
 import server/scenarios { Reply, TestClient, anonymous, as_user, kill, start, stored_rows, wait }
@@ -103,11 +104,11 @@ test "the page lists a permit's stretches in the route's order" {
       [
         "IN FORCE | Permit OS-1 is in force until 2027-03-05 17:00 UTC.",
         "Stretch 1 of 3: Mill Creek to Elm Street",
-        "Speed limit | 45 mph | Allowed lanes | 1, 2 | Escorts | 0 | Mill Creek | Elm Street",
+        "Speed limit | 45 mph | Allowed lanes | 1 or 2 | Escorts | 0 | Mill Creek | Elm Street",
         "Stretch 2 of 3: Green River",
         "Speed limit | 10 mph | Allowed lanes | 2 | Escorts | 2",
         "Stretch 3 of 3: Rail Yard",
-        "Speed limit | 45 mph | Allowed lanes | 1, 2 | Escorts | 0",
+        "Speed limit | 45 mph | Allowed lanes | 1 or 2 | Escorts | 0",
         "Lane 1 is the rightmost",
       ].join(" | ")
     )
@@ -271,4 +272,57 @@ test "a new password or a logout ends the admin's session, and not the office's 
     expect renewed.get("/keys").status() == 401
     expect post_permit(script, "OS-1").status() == 201
   })
+}
+
+// The sheet's rows, with a | between their cells.
+fn sheet_rows(client: TestClient) -> List<Text> {
+  reply = client.get("/stretches.csv")
+  expect reply.status() == 200 and reply.header("content-type").starts_with("text/csv")
+  csv.rows(reply.body, ',').map(row => row.join("|"))
+}
+
+const sheet_header =
+  "permit|expires_at|stretch|first_bridge|last_bridge|bridge_count|speed_mph|lanes|escorts"
+
+test "the sheet has the stretches of every active permit, and of no other" {
+  with_server(() => {
+    script = script_with(new_key(admin()))
+    expect sheet_rows(script) == [sheet_header]
+
+    short_route = `[{"name":"Oak Run","speed_mph":20,"lanes":[3],"escorts":1}]`
+    expect post_permit(script, "OS-4", short_route).status() == 201
+    expect post_permit(script, "OS-3").status() == 201
+    expect post_permit(script, "OS-2", expires_at: "2027-03-01T10:00:00Z").status() == 201
+    expect post_permit(script, "OS-1").status() == 201
+    expect sheet_rows(script).size == 11
+
+    expect revoke(script, "OS-1").status() == 200
+    wait(1h)
+    expect sheet_rows(script) == [
+      sheet_header,
+      "OS-3|2027-03-05T17:00:00Z|1|Mill Creek|Elm Street|2|45|1 or 2|0",
+      "OS-3|2027-03-05T17:00:00Z|2|Green River|Green River|1|10|2|2",
+      "OS-3|2027-03-05T17:00:00Z|3|Rail Yard|Rail Yard|1|45|1 or 2|0",
+      "OS-4|2027-03-05T17:00:00Z|1|Oak Run|Oak Run|1|20|3|1",
+    ]
+  })
+}
+
+test "a bridge's name can't run as a formula or break its row" {
+  with_server(() => {
+    office = admin()
+    route = `
+      [
+        {"name":"=1+1","speed_mph":45,"lanes":[1],"escorts":0},
+        {"name":"Río \"A\",\nnorth","speed_mph":45,"lanes":[1],"escorts":0}
+      ]
+      `
+    expect post_permit(office, "OS-1", route).status() == 201
+    expect sheet_rows(office)
+      == [sheet_header, "OS-1|2027-03-05T17:00:00Z|1|'=1+1|Río \"A\",\nnorth|2|45|1|0"]
+  })
+}
+
+test "a stranger can't download the sheet" {
+  with_server(() => { expect anonymous().get("/stretches.csv").status() == 401 })
 }

@@ -2,10 +2,12 @@
 import error
 import json { Json }
 import server/http { Created, Reply, Request, Response, SignedIn }
+import server/sheets
 import server/verbs { Verbs }
 import ./accounts
 import ./bridges { Route }
 import ./permits { Permit, PermitNumber }
+import ./sheet
 import ./state { database }
 
 pub fn add_routes(edit router: http.Router<Text>) {
@@ -13,6 +15,11 @@ pub fn add_routes(edit router: http.Router<Text>) {
     // This fits the longest route, even if every character of its names is escaped.
     office.with(http.Options { max_body: 16 << 20 }, group => group.write("POST /permits", post))
     office.write("POST /permits/:number/revoke", revoke)
+
+    // The whole sheet is built in memory, so that it shows the permits as they were at one moment.
+    office.with(http.Options { time_limit: 300s, memory: 2 << 30 }, group => {
+      group.read("GET /stretches.csv", download_sheet)
+    })
   })
 }
 
@@ -41,4 +48,12 @@ fn revoke(caller: SignedIn<Text>, request: Request, number: PermitNumber) -> Res
     if permit.revoked_at is none { state.permits.put(number, Permit { ..permit, revoked_at }) }
     http.json_of(200, Revoked { number, revoked_at })
   })
+}
+
+fn download_sheet(_: SignedIn<Text>, request: Request) -> Response {
+  now = Clock.now()
+  database.read(
+    request,
+    state => sheets.download("stretches.csv", sheet.of_active_permits(state, now)),
+  )
 }

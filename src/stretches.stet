@@ -8,9 +8,10 @@ pub data Stretch { conditions: Conditions, bridges: List<Bridge> } where bridges
 pub fn Stretch.first_bridge(self) -> Str { @bridges[0].name }
 pub fn Stretch.last_bridge(self) -> Str { @bridges[@bridges.size - 1].name }
 
-// The allowed lanes from right to left, as in "1, 2".
+// The allowed lanes from right to left, as in "1 or 2". A spreadsheet would take "1, 2" for a
+// date.
 pub fn Conditions.lane_list(self) -> Text {
-  @lanes.keys().sorted().map(lane => "{lane}").join(", ")
+  @lanes.keys().sorted().map(lane => "{lane}").join(" or ")
 }
 
 // Bridges match only if all their conditions are the same (see NOTES.md), so the conditions that a
