@@ -326,3 +326,18 @@ test "a bridge's name can't run as a formula or break its row" {
 test "a stranger can't download the sheet" {
   with_server(() => { expect anonymous().get("/stretches.csv").status() == 401 })
 }
+
+test "an officer finds a permit by typing its number" {
+  with_server(() => {
+    expect post_permit(admin(), "OS-1").status() == 201
+    expect anonymous().get("/").body.contains(`<form action="/permits">`)
+    found = anonymous().get("/permits?number=+os-1+")
+    expect words_on(found).starts_with("IN FORCE | Permit OS-1 ")
+    expect found.header("cache-control").contains("no-store")
+
+    for typed in ["", "OS-2", "OS-1%00", "9".repeat(3_000)] {
+      missed = anonymous().get("/permits?number={typed}")
+      expect missed.status() == 404 and missed.body.contains("<form")
+    }
+  })
+}

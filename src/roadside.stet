@@ -11,12 +11,24 @@ import ./stretches { Stretch }
 
 const style: Html = embed "style.html"
 
-pub fn add_routes(edit router: http.Router<Text>) { router.read("GET /permits/:number", show) }
+pub fn add_routes(edit router: http.Router<Text>) {
+  router.read("GET /", (_: Anyone) => page.html(200, lookup_page()))
+  router.read("GET /permits", look_up)
+  router.read("GET /permits/:number", show)
+}
+
+data Lookup is http.Query { number: Text }
+
+fn look_up(caller: Anyone, request: Request, lookup: Lookup) -> Response {
+  show(caller, request, lookup.number)
+}
 
 fn show(_: Anyone, request: Request, number: Str) -> Response {
+  // An officer may have typed the number on a phone.
+  as_printed = number.trim().upper_ascii()
   now = Clock.now()
-  response = database.read(request, state => match state.permits.get(number) {
-    some(permit) => page.html(200, permit_page(number, permit, now))
+  response = database.read(request, state => match state.permits.get(as_printed) {
+    some(permit) => page.html(200, permit_page(as_printed, permit, now))
     none => page.html(404, missing_page())
   })
 
@@ -62,12 +74,26 @@ fn ended_page(status: Str, number: Str, ending: Str, now: Moment) -> Html {
   )
 }
 
+const lookup_form: Html = """
+  <form action="/permits"><label for="number">Permit number</label>
+  <input id="number" name="number" required autocapitalize="characters" autocomplete="off" spellcheck="false">
+  <button>Show conditions</button></form>
+  """
+
+fn lookup_page() -> Html {
+  document(
+    "Permit conditions",
+    "<header><h1>Permit conditions</h1></header><main>{lookup_form}</main>",
+  )
+}
+
 // This doesn't repeat the number, or a made-up link could put any words on the office's page.
 fn missing_page() -> Html {
   document(
     "NOT FOUND",
     """
       <header><h1>NOT FOUND</h1><p>The permitting office has posted no permit with that number.</p></header>
+      <main>{lookup_form}</main>
       """,
   )
 }

@@ -11,4 +11,6 @@
   dt, footer { font-size: 0.9rem; color: #444; }
   dd { margin: 0; font-size: 1.6rem; font-weight: bold; }
   ul { margin: 0; padding-left: 1.25rem; }
+  form { display: grid; gap: 0.5rem; margin-top: 1rem; }
+  input, button { font: inherit; padding: 0.75rem; }
 </style>
