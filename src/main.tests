@@ -3,6 +3,8 @@
 import csv
 import json
 import tasks
+import server/access_test { Customer }
+import server/request_search
 import server/scenarios { Reply, TestClient, anonymous, as_user, kill, start, stored_rows, wait }
 
 with scenarios
@@ -340,4 +342,30 @@ test "an officer finds a permit by typing its number" {
       expect missed.status() == 404 and missed.body.contains("<form")
     }
   })
+}
+
+// There's only one office, so every "customer" here is the same one, and shares its permits.
+fn set_up_office(name: Str) -> Customer {
+  office = admin()
+  script = script_with(new_key(office))
+  number = name.upper_ascii()
+  for suffix in 1..=2 {
+    expect post_permit(script, "{number}-{suffix}").status() == 201
+  }
+
+  expect revoke(script, "{number}-2").status() == 200
+  expect anonymous().get("/permits?number={number}-1").status() == 200
+  Customer { people: [office, script], refused: [(script, "/keys/*"), (script, "/password")] }
+}
+
+// This finds each route by itself, including any that are added later.
+test "no route accepts a forged credential, and a key can't manage accounts" {
+  set_time_limit(5m)
+  access_test.run(with_server, set_up_office, [:shared("/*")])
+}
+
+// This sends thousands of generated requests, and fails if one breaks a rule in state.stet, causes
+// a panic or gets a 500.
+test "no sequence of requests breaks a rule" (seed: request_search.Seed) {
+  request_search.run(with_server, seed, set_up_office)
 }
