@@ -12,8 +12,11 @@ import ./state { database }
 
 pub fn add_routes(edit router: http.Router<Text>) {
   router.with(accounts.admin_or_key, office => {
-    // This fits the longest route, even if every character of its names is escaped.
-    office.with(http.Options { max_body: 16 << 20 }, group => group.write("POST /permits", post))
+    // These fit the longest route, even if every character of its names is escaped.
+    office.with(
+      http.Options { max_body: 16 << 20, cpu: 5s },
+      group => group.write("POST /permits", post),
+    )
     office.write("POST /permits/:number/revoke", revoke)
 
     // The whole sheet is built in memory, so that it shows the permits as they were at one moment.
