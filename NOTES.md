@@ -12,3 +12,16 @@
 4. A revoked or expired permit's page says so before anything else, and neither the page nor the sheet lists its stretches.
 5. A posted permit is never lost or altered, and a revocation is never undone.
 6. Only the permitting office can post or revoke a permit, or download the sheet.
+
+## Other rules
+- A permit's number is 1 to 40 capital letters, digits or hyphens. An officer may type it in either case.
+- A number is used once. Posting it again gets 409, even after a revocation or an expiry, unless the request repeats an `idempotency-key` within a day.
+- A route has at most 5,000 bridges. Each has a name of up to 200 characters, a speed of 1 to 200 mph, at least one lane from 1 to 32, and 0 to 100 escorts. A missing or unknown field gets 400, so no condition is silently dropped.
+- The order of a bridge's lanes makes no difference, and a lane that's listed twice gets 400.
+- A bridge that's listed twice is crossed twice, and is shown twice.
+- A route may have no bridges. Its page says so, and it has no rows in the sheet.
+- A permit is expired from the moment in `expires_at`, by the server's clock. One that has already expired may still be posted.
+- A permit that's both revoked and expired is shown as revoked. Revoking it again keeps the first time.
+- Pages and the sheet give times in UTC, and pages leave out the seconds. A permit's page is never cached, and says when it was checked.
+- The sheet has a row for each stretch, by permit number and then along the route. A cell that a spreadsheet would run or change starts with a '.
+- A key belongs to the office, and works until an admin revokes it, even after a change of password.

@@ -76,6 +76,7 @@ test "a permit that makes no sense is refused" {
       `{"name":"A","speed_mph":0,"lanes":[1],"escorts":0}`,
       `{"name":"A","speed_mph":45,"lanes":[],"escorts":0}`,
       `{"name":"A","speed_mph":45,"lanes":[0],"escorts":0}`,
+      `{"name":"A","speed_mph":45,"lanes":[1,1],"escorts":0}`,
       `{"name":"A","speed_mph":45,"lanes":[1],"escorts":-1}`,
       `{"name":"A","speed_mph":45,"lanes":[1]}`,
       `{"name":"A","speed_mph":45,"lanes":[1],"escorts":0,"daylight_only":true}`,
