@@ -1,4 +1,6 @@
 // Groups a route's neighboring bridges into stretches.
+must only panic explicitly
+
 import ./bridges { Bridge, Escorts, Lanes, Speed }
 
 pub data Conditions { speed_mph: Speed, lanes: Lanes, escorts: Escorts }
