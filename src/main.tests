@@ -90,6 +90,62 @@ test "a permit that makes no sense is refused" {
   })
 }
 
+fn one_bridge(name: Str = "A", speed_mph: Int = 45, lanes: [Int] = [1], escorts: Int = 0) -> Text {
+  bridge = json.object().put("name", name).put("speed_mph", speed_mph).put("lanes", lanes)
+  "[{bridge.put("escorts", escorts).finish()}]"
+}
+
+test "a bridge at each limit is accepted, and one just past it is refused" {
+  with_server(() => {
+    office = admin()
+    for index, (field, at_limit, past_limit) in [
+      ("speed_mph", one_bridge(speed_mph: 1), one_bridge(speed_mph: 0)),
+      ("speed_mph", one_bridge(speed_mph: 200), one_bridge(speed_mph: 201)),
+      ("lanes[0]", one_bridge(lanes: [1]), one_bridge(lanes: [0])),
+      ("lanes[1]", one_bridge(lanes: [1, 32]), one_bridge(lanes: [1, 33])),
+      ("escorts", one_bridge(escorts: 0), one_bridge(escorts: -1)),
+      ("escorts", one_bridge(escorts: 100), one_bridge(escorts: 101)),
+      ("name", one_bridge("A"), one_bridge("")),
+      ("name", one_bridge("A".repeat(200)), one_bridge("A".repeat(201))),
+      ("name", one_bridge("í".repeat(200)), one_bridge("í".repeat(201))),
+    ] {
+      refused = post_permit(office, "OS-{index}", past_limit)
+      expect refused.status() == 400 and refused.text_at("field") == "route[0].{field}"
+      expect post_permit(office, "OS-{index}", at_limit).status() == 201
+    }
+
+    for number in ["9", "9".repeat(40)] { expect post_permit(office, number).status() == 201 }
+  })
+}
+
+test "no condition is dropped, rounded or guessed" {
+  with_server(() => {
+    office = admin()
+    for bridge in [
+      `{"speed_mph":45,"lanes":[1],"escorts":0}`,
+      `{"name":"A","lanes":[1],"escorts":0}`,
+      `{"name":"A","speed_mph":45,"escorts":0}`,
+      `{"name":"A","speed_mph":5,"speed_mph":45,"lanes":[1],"escorts":0}`,
+      `{"name":"A","speed_mph":45.5,"lanes":[1],"escorts":0}`,
+      `{"name":"A","speed_mph":45,"lanes":[257],"escorts":0}`,
+      `{"name":"A","speed_mph":45,"lanes":[1],"escorts":null}`,
+    ] {
+      expect post_permit(office, "OS-1", "[{bridge}]").status() == 400
+    }
+
+    for permit in [
+      `{"number":"OS-1","route":[]}`,
+      `{"number":"OS-1","expires_at":"2027-03-05T17:00:00Z"}`,
+      `{"number":"OS-1","expires_at":"2027-03-05T17:00:00","route":[]}`,
+      `{"number":"OS-1","expires_at":"2027-03-05T17:00:00Z","route":[],"daylight_only":true}`,
+    ] {
+      expect office.post("/permits", permit).status() == 400
+    }
+
+    expect stored_rows("permits").is_empty()
+  })
+}
+
 fn page_of(number: Str) -> Reply { anonymous().get("/permits/{number}") }
 
 // What an officer reads on a page, from top to bottom, with a | between its parts.
@@ -308,6 +364,16 @@ test "the sheet has the stretches of every active permit, and of no other" {
       "OS-3|2027-03-05T17:00:00Z|3|Rail Yard|Rail Yard|1|45|1 or 2|0",
       "OS-4|2027-03-05T17:00:00Z|1|Oak Run|Oak Run|1|20|3|1",
     ]
+  })
+}
+
+test "the page and the sheet list lanes in the order of their numbers" {
+  with_server(() => {
+    office = admin()
+    expect post_permit(office, "OS-1", one_bridge(lanes: [10, 32, 2, 1])).status() == 201
+    expect words_on(page_of("OS-1")).contains("| Allowed lanes | 1 or 2 or 10 or 32 |")
+    expect sheet_rows(office)
+      == [sheet_header, "OS-1|2027-03-05T17:00:00Z|1|A|A|1|45|1 or 2 or 10 or 32|0"]
   })
 }
 
