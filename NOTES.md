@@ -22,6 +22,8 @@
 - A route may have no bridges. Its page says so, and it has no rows in the sheet.
 - A permit is expired from the moment in `expires_at`, by the server's clock. One that has already expired may still be posted.
 - A permit that's both revoked and expired is shown as revoked. Revoking it again keeps the first time.
-- Pages and the sheet give times in UTC, and pages leave out the seconds. A permit's page is never cached, and says when it was checked.
+- Pages and the sheet give times in UTC, and pages leave out the seconds. An expiry that falls outside the years 0 to 9999 in UTC is shown as the nearest moment inside them. A permit's page is never cached, and says when it was checked.
+- The NOT FOUND page never repeats what was typed.
+- The page and the sheet list a stretch's lanes in the order of their numbers.
 - The sheet has a row for each stretch, by permit number and then along the route. A cell that a spreadsheet would run or change starts with a '.
 - A key belongs to the office, and works until an admin revokes it, even after a change of password.

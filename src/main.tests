@@ -182,7 +182,12 @@ test "an expired permit's page says so first, and lists no stretches" {
     wait(1m)
     page = page_of("OS-1")
     expect page.contains("<title>EXPIRED: permit OS-1</title>")
-    expect words_on(page).starts_with("EXPIRED | Permit OS-1 expired at 2027-03-01 10:00 UTC.")
+    expect words_on(page)
+      == [
+        "EXPIRED | Permit OS-1 expired at 2027-03-01 10:00 UTC.",
+        "It no longer allows travel on any part of its route.",
+        "Checked at 2027-03-01 10:00 UTC. Reload to check again.",
+      ].join(" | ")
     expect not page.contains("Stretch") and not page.contains("Mill Creek")
   })
 }
@@ -192,6 +197,20 @@ test "a number that was never posted gets a page that says so" {
     page = page_of("OS-404")
     expect page.status() == 404 and page.header("cache-control").contains("no-store")
     expect words_on(page).starts_with("NOT FOUND")
+  })
+}
+
+test "the NOT FOUND page is the same whatever was typed" {
+  with_server(() => {
+    expect post_permit(admin(), "OS-1").status() == 201
+    plain = page_of("OS-404")
+    expect not plain.contains("OS-404")
+    for typed in ["OS-", "OS-11", "call 555-0100 to pay", `"><h1>IN FORCE`] {
+      for path in ["/permits/", "/permits?number="] {
+        missed = anonymous().get("{path}{typed.percent_encode()}")
+        expect missed.status() == 404 and missed.body == plain.body
+      }
+    }
   })
 }
 
@@ -221,9 +240,48 @@ test "a revoked permit's page says so first, and lists no stretches" {
     expect revoke(office, "OS-1").status() == 200
     page = page_of("OS-1")
     expect page.contains("<title>REVOKED: permit OS-1</title>")
-    expect words_on(page).starts_with("REVOKED | Permit OS-1 was revoked at 2027-03-01 09:05 UTC.")
+    expect words_on(page)
+      == [
+        "REVOKED | Permit OS-1 was revoked at 2027-03-01 09:05 UTC.",
+        "It no longer allows travel on any part of its route.",
+        "Checked at 2027-03-01 09:05 UTC. Reload to check again.",
+      ].join(" | ")
     expect not page.contains("Stretch") and not page.contains("Mill Creek")
     expect words_on(page_of("OS-2")).starts_with("IN FORCE")
+  })
+}
+
+test "a page says when it was checked, and is never cached, whatever the permit's standing" {
+  with_server(() => {
+    office = admin()
+    expect post_permit(office, "IN-FORCE").status() == 201
+    expect post_permit(office, "EXPIRED", expires_at: "2027-02-01T00:00:00Z").status() == 201
+    expect post_permit(office, "REVOKED").status() == 201
+    expect revoke(office, "REVOKED").status() == 200
+
+    // The seconds are left out, and not rounded.
+    for (pause, time) in [(7m + 45s, "2027-03-01 09:07"), (15h, "2027-03-02 00:07")] {
+      wait(pause)
+      for number in ["IN-FORCE", "EXPIRED", "REVOKED"] {
+        page = page_of(number)
+        expect words_on(page).ends_with("| Checked at {time} UTC. Reload to check again.")
+        expect page.header("cache-control").contains("no-store")
+      }
+    }
+  })
+}
+
+test "an expiry at either end of the calendar is kept, and shown within the years 0 to 9999" {
+  with_server(() => {
+    office = admin()
+    expect post_permit(office, "OS-1", expires_at: "9999-12-31T23:59:59-06:00").status() == 201
+    expect post_permit(office, "OS-2", expires_at: "0000-01-01T00:00:00+06:00").status() == 201
+    kill()
+    start([])
+    expect words_on(page_of("OS-1"))
+      .starts_with("IN FORCE | Permit OS-1 is in force until 9999-12-31 23:59 UTC.")
+    expect words_on(page_of("OS-2"))
+      .starts_with("EXPIRED | Permit OS-2 expired at 0000-01-01 00:00 UTC.")
   })
 }
 
