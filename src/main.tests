@@ -6,6 +6,7 @@ import tasks
 import server/access_test { Customer }
 import server/request_search
 import server/scenarios { Reply, TestClient, anonymous, as_user, kill, start, stored_rows, wait }
+import ./model
 
 with scenarios
 
@@ -447,6 +448,25 @@ test "a bridge's name can't run as a formula or break its row" {
     expect post_permit(office, "OS-1", route).status() == 201
     expect sheet_rows(office)
       == [sheet_header, "OS-1|2027-03-05T17:00:00Z|1|'=1+1|Río \"A\",\nnorth|2|45|1|0"]
+  })
+}
+
+type RouteRecipes = List<model.RouteRecipe> where it.size <= 8
+
+test "any route reads back from its page, and the sheet agrees" (recipes: RouteRecipes) {
+  with_server(() => {
+    office = admin()
+    var rows = List<Text>()
+    for index, recipe in recipes {
+      number = "OS-{index}"
+      route = model.route_from(recipe)
+      expect post_permit(office, number, json.encode(route)).status() == 201
+      shown = model.stretches_on(page_of(number).body)
+      model.expect_route(shown, route)
+      rows.append(model.rows_matching(shown, number, "2027-03-05T17:00:00Z"))
+    }
+
+    expect model.rows_in(office.get("/stretches.csv").body) == rows
   })
 }
 

@@ -1,0 +1,129 @@
+// Generates routes, and reads them back from a page or a sheet. This uses none of the server's own
+// code, so that a mistake there can't be repeated here.
+import csv
+import json { Json }
+
+pub data PostedBridge { name: Text, speed_mph: Int, lanes: List<Int>, escorts: Int }
+pub PostedBridge is Json
+
+type Speed = Int where 1 <= it <= 200
+type Lane = Int where 1 <= it <= 32
+type Escorts = Int where 0 <= it <= 100
+
+// How a bridge differs from the one before it. Bridges that were drawn one by one would seldom
+// match, or differ in just one condition.
+type Difference = same | lanes_reordered | speed(Speed) | lane(Lane) | escorts(Escorts)
+
+table Naming | prefix: Str {
+  plain      | "Creek "
+  markup     | "</h2><dd>5 mph &amp; "
+  quoted     | "Río \"A\",\nO'Hare "
+  formula    | "=1+"
+  repeated   | ""
+}
+
+pub type RouteRecipe = List<(Difference, Naming)> where it.size <= 30
+
+pub fn route_from(recipe: RouteRecipe) -> List<PostedBridge> {
+  var route = List<PostedBridge>()
+  var bridge = PostedBridge { name: "Creek", speed_mph: 45, lanes: [10, 2], escorts: 1 }
+  for index, (difference, naming) in recipe {
+    if naming is not :repeated { bridge.name = "{naming.prefix}{index}" }
+    match difference {
+      :same => {}
+      :lanes_reordered => bridge.lanes.reverse()
+      :speed(speed) => bridge.speed_mph = speed
+      :escorts(escorts) => bridge.escorts = escorts
+      :lane(lane) if bridge.lanes.has(lane) and bridge.lanes.size > 1 => {
+        bridge.lanes.retain(it => it != lane)
+      }
+      :lane(lane) => bridge.lanes.push_unique(lane)
+    }
+
+    route.push(bridge)
+  }
+
+  route
+}
+
+data ShownConditions { speed_mph: Text, lanes: Text, escorts: Text }
+pub data ShownStretch { conditions: ShownConditions, bridges: List<Text> }
+
+// The texts between the tags of some HTML, as a browser shows them.
+fn texts_in(html: Str) -> List<Text> {
+  texts = html.split('<').map(part => copy (part.cut('>').1 else part).trim())
+  texts.filter(text => not text.is_empty()).map(text => {
+    text
+      .replace("&lt;", "<")
+      .replace("&gt;", ">")
+      .replace("&quot;", "\"")
+      .replace("&#39;", "'")
+      .replace("&amp;", "&")
+  })
+}
+
+// Reads the stretches on the page of a permit that's in force. It fails the test if they have any
+// other words among them.
+pub fn stretches_on(page: Str) -> List<ShownStretch> {
+  after_header = page.cut_text("</header>").1 else panic("the page has no header")
+  sections = after_header.cut_text("<footer>").0.split_text("<section>").list()
+  total = sections.size - 1
+  expect texts_in(sections[0]).join("")
+    == if total == 0 { "This route crosses no bridges." } else { "" }
+
+  List.filled_by(total, index => {
+    texts = texts_in(sections[index + 1])
+    [heading, "Speed limit", speed, "Allowed lanes", lanes, "Escorts", escorts, ..] =
+      texts else panic("a stretch lacks its conditions")
+    extent = heading.strip_prefix("Stretch {index + 1} of {total}: ")
+      else panic("a stretch is misnumbered")
+
+    // A bridge that's alone in its stretch is only named in the heading.
+    var bridges: List<Text> = copy texts[7..]
+    if bridges.is_empty() {
+      bridges.push(extent)
+    } else {
+      expect bridges.size > 1 and extent == "{bridges[0]} to {bridges[bridges.size - 1]}"
+    }
+
+    speed_mph = speed.strip_suffix(" mph") else panic("a speed has no unit")
+    ShownStretch { conditions: ShownConditions { speed_mph, lanes, escorts }, bridges }
+  })
+}
+
+// Each bridge is shown once, in order and under its own conditions, and no neighbors match.
+pub fn expect_route(shown: [ShownStretch], route: [PostedBridge]) {
+  expect shown.flat_map(
+    stretch => stretch.bridges.map(name => (copy name, copy stretch.conditions))
+  ) == route.map(bridge => (copy bridge.name, conditions_of(bridge)))
+
+  for i in 1..shown.size { expect shown[i - 1].conditions != shown[i].conditions }
+}
+
+fn conditions_of(bridge: PostedBridge) -> ShownConditions {
+  var lanes = List<Text>()
+  for lane in 1..=32 {
+    if bridge.lanes.has(lane) { lanes.push("{lane}") }
+  }
+
+  ShownConditions {
+    speed_mph: "{bridge.speed_mph}",
+    lanes: lanes.join(" or "),
+    escorts: "{bridge.escorts}",
+  }
+}
+
+// The rows that a sheet needs to agree with a page, with a | between their cells.
+pub fn rows_matching(shown: [ShownStretch], number: Str, expires_at: Str) -> List<Text> {
+  List.filled_by(shown.size, index => {
+    ShownStretch { conditions, bridges } = shown[index]
+    extent = "{bridges[0]}|{bridges[bridges.size - 1]}|{bridges.size}"
+    rules = "{conditions.speed_mph}|{conditions.lanes}|{conditions.escorts}"
+    "{number}|{expires_at}|{index + 1}|{extent}|{rules}"
+  })
+}
+
+// The rows below a sheet's header, without the marks that keep a spreadsheet from running a cell.
+pub fn rows_in(sheet: Str) -> List<Text> {
+  csv.rows(sheet, ',')[1..].map(row => row.map(cell => csv.unescape_formula(cell)).join("|"))
+}
