@@ -5,7 +5,9 @@ import json
 import tasks
 import server/access_test { Customer }
 import server/request_search
-import server/scenarios { Reply, TestClient, anonymous, as_user, kill, start, stored_rows, wait }
+import server/scenarios {
+  Reply, TestClient, anonymous, as_user, kill, power_loss, start, stored_rows, wait,
+}
 import ./model
 
 with scenarios
@@ -467,6 +469,110 @@ test "any route reads back from its page, and the sheet agrees" (recipes: RouteR
     }
 
     expect model.rows_in(office.get("/stretches.csv").body) == rows
+  })
+}
+
+// Some of these start with others, so that a lookup by a prefix would find the wrong permit.
+table Number | printed: Str {
+  first      | "OS-1"
+  second     | "OS-10"
+  third      | "OS-2"
+}
+
+// The actions happen on the hour from 09:00, and a permit expires at half past one of these.
+type ExpiryHour = Int where 8 <= it <= 12
+type Action = post(Number, model.RouteRecipe, ExpiryHour) | revoke(Number) | next_hour | power_loss
+type Actions = List<Action> where it.size <= 14
+
+data ModelPermit { route: List<model.PostedBridge>, expiry_hour: Int, revoked_hour: Int? = none }
+
+fn ModelPermit.expires_at(self) -> Text { "2027-03-01T{@expiry_hour.zero_pad(2)}:30:00Z" }
+
+fn page_time(hour: Int, minute: Int) -> Text {
+  "2027-03-01 {hour.zero_pad(2)}:{minute.zero_pad(2)} UTC"
+}
+
+// Checks the page of one number, and returns the rows that the sheet has to have for it.
+fn expect_page(number: Str, posted: ModelPermit?, hour: Int) -> List<Text> {
+  page = page_of(number)
+  expect page.status() == if posted is none { 404 } else { 200 }
+  permit = posted else return []
+  words = words_on(page)
+  expiry = page_time(permit.expiry_hour, 30)
+  checked = "Checked at {page_time(hour, 0)}. Reload to check again."
+  ended = "It no longer allows travel on any part of its route. | {checked}"
+  if permit.revoked_hour is some(revoked) {
+    expect words == "REVOKED | Permit {number} was revoked at {page_time(revoked, 0)}. | {ended}"
+    return []
+  }
+
+  if hour > permit.expiry_hour {
+    expect words == "EXPIRED | Permit {number} expired at {expiry}. | {ended}"
+    return []
+  }
+
+  expect words.starts_with("IN FORCE | Permit {number} is in force until {expiry}. |")
+  expect words.ends_with("| Lane 1 is the rightmost in the direction of travel. | {checked}")
+  shown = model.stretches_on(page.body)
+  model.expect_route(shown, permit.route)
+  model.rows_matching(shown, number, permit.expires_at())
+}
+
+test "after any action, every page and the sheet agree with a plain model" (actions: Actions) {
+  with_server(() => {
+    script = script_with(new_key(admin()))
+    var permits = Map<Number, ModelPermit>(), hour = 9
+    for action in actions {
+      match action {
+        :post(number, recipe, expiry_hour) => {
+          permit = ModelPermit { route: model.route_from(recipe), expiry_hour }
+          reply =
+            post_permit(script, number.printed, json.encode(permit.route), permit.expires_at())
+          expect reply.status() == if permits.has(number) { 409 } else { 201 }
+          if not permits.has(number) { permits[number] = permit }
+        }
+        :revoke(number) => {
+          status = revoke(script, number.printed).status()
+          expect status == if permits.has(number) { 200 } else { 404 }
+          if edit permits.get(number) is some(permit) {
+            permit.revoked_hour = permit.revoked_hour else hour
+          }
+        }
+        :next_hour => {
+          wait(1h, jumps: 1)
+          hour += 1
+        }
+        :power_loss => {
+          power_loss()
+          start([])
+        }
+      }
+
+      var rows = List<Text>()
+      for number in Number.all {
+        rows.append(expect_page(number.printed, permits.get(number), hour))
+      }
+
+      expect model.rows_in(script.get("/stretches.csv").body) == rows
+    }
+  })
+}
+
+test "posts and revocations at the same time each change only their own permit" {
+  with_server(() => {
+    office = admin()
+    for number in ["OS-1", "OS-2"] { expect post_permit(office, number).status() == 201 }
+    untouched = page_of("OS-2").body
+    statuses = simulate(only: [], () => tasks.map_index(3, caller => match caller {
+      0 => revoke(office, "OS-1").status()
+      else => post_permit(office, "OS-3", one_bridge("Creek {caller}")).status()
+    }))
+
+    expect statuses == [200, 201, 409] or statuses == [200, 409, 201]
+    accepted = if statuses[1] == 201 { 1 } else { 2 }
+    expect words_on(page_of("OS-1")).starts_with("REVOKED")
+    expect page_of("OS-2").body == untouched
+    expect words_on(page_of("OS-3")).contains("| Stretch 1 of 1: Creek {accepted} |")
   })
 }
 
