@@ -1,14 +1,13 @@
 // The routes that the permitting office's system calls.
-import error
 import json { Json }
 import server/http { Created, Reply, Request, Response, SignedIn }
 import server/sheets
 import server/verbs { Verbs }
 import ./accounts
 import ./bridges { Route }
-import ./permits { Permit, PermitNumber }
+import ./permits { PermitNumber }
 import ./sheet
-import ./state { database }
+import ./state { State, database }
 
 pub fn add_routes(edit router: http.Router<Text>) {
   router.with(accounts.admin_or_key, office => {
@@ -30,25 +29,24 @@ data NewPermit is Json { number: PermitNumber, expires_at: Moment, route: Route 
 data Posted is Json { number: Text, page: Text }
 
 fn post(caller: SignedIn<Text>, request: Request, new: NewPermit) -> Response {
-  database.write(request, caller, (state, _) => {
-    if state.permits.has(new.number) {
-      fail error.conflict("A permit already has this number.", code: "number_taken")
-    }
+  claim before State.post(_, number, route, expires_at) {
+    number == new.number and identical(route, new.route) and expires_at == new.expires_at
+  }
 
-    state.permits.insert(new.number, Permit { route: new.route, expires_at: new.expires_at })
+  database.write(request, caller, (state, _) => {
+    state.post(new.number, new.route, new.expires_at)
     Created(Posted { number: new.number, page: "/permits/{new.number}" }).respond()
   })
 }
 
 data Revoked is Json { number: Text, revoked_at: Moment }
 
-// Revoking a permit again changes nothing, so a script can safely retry.
 fn revoke(caller: SignedIn<Text>, request: Request, number: PermitNumber) -> Response {
+  claim before State.revoke(_, revoked, _) { revoked == number }
+
   database.write(request, caller, (state, tx) => {
     tx.allow_when_full()
-    permit = error.found(state.permits.get(number))
-    revoked_at = permit.revoked_at else tx.now
-    if permit.revoked_at is none { state.permits.put(number, Permit { ..permit, revoked_at }) }
+    revoked_at = state.revoke(number, tx.now)
     http.json_of(200, Revoked { number, revoked_at })
   })
 }

@@ -1,10 +1,13 @@
 // The stored data, and the rules that it follows. Rows are kept in memory, and each change is
 // synced to a log on disk before its response is sent.
+import error
 import server/saved_state { Tx }
 import server/store
-import ./permits { Permit }
+import ./bridges { Route }
+import ./permits { Permit, PermitNumber }
 
-pub type State { pub permits: store.Table<Text, Permit> = store.Table() }  // by number
+// Other modules can only change a permit by `post` and `revoke`.
+pub type State { pub readonly permits: store.Table<Text, Permit> = store.Table() }  // by number
 pub State is store.Tables
 
 pub const database = saved_state.Database<State>.new()
@@ -31,4 +34,45 @@ pub State is saved_state.Stored {
     kept_final = tx.keeps_rule("a revocation is final", final)
     proved require kept_final
   }
+}
+
+pub fn State.post(edit self, number: PermitNumber, route: Route, expires_at: Moment) {
+  claim fails == ((old @permits).row(number) is not none)
+  claim if fails { identical(self, old self) }
+  claim if succeeds {
+    @permits.row(number) is some(saved)
+      and identical(saved, Permit { route, expires_at, revoked_at: none })
+  }
+
+  claim every other: Text {
+    other == number or identical(@permits.row(other), (old @permits).row(other))
+  }
+
+  if @permits.has(number) {
+    fail error.conflict("A permit already has this number.", code: "number_taken")
+  }
+
+  @permits.insert(number, Permit { route, expires_at })
+}
+
+// Returns when the permit was first revoked. Revoking it again changes nothing, so a script can
+// safely retry.
+pub fn State.revoke(edit self, number: PermitNumber, now: Moment) -> Moment {
+  claim fails == ((old @permits).row(number) is none)
+  claim if fails { identical(self, old self) }
+  claim if succeeds {
+    (old @permits).row(number) is some(was)
+      and result == (was.revoked_at else now)
+      and @permits.row(number) is some(saved)
+      and identical(saved, Permit { ..was, revoked_at: result })
+  }
+
+  claim every other: Text {
+    other == number or identical(@permits.row(other), (old @permits).row(other))
+  }
+
+  permit = error.found(@permits.get(number))
+  if permit.revoked_at is some(earlier) { return earlier }
+  @permits.put(number, Permit { ..permit, revoked_at: now })
+  now
 }
