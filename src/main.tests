@@ -153,9 +153,7 @@ fn page_of(number: Str) -> Reply { anonymous().get("/permits/{number}") }
 
 // What an officer reads on a page, from top to bottom, with a | between its parts.
 fn words_on(page: Reply) -> Text {
-  body = page.body.cut_text("<body>").1 else panic("the page has no body")
-  parts = body.split('<').map(part => copy (part.cut('>').1 else part).trim())
-  parts.filter(part => not part.is_empty()).join(" | ")
+  model.texts_in(page.body.cut_text("<body>").1 else panic("the page has no body")).join(" | ")
 }
 
 test "the page lists a permit's stretches in the route's order" {
@@ -200,6 +198,17 @@ test "a number that was never posted gets a page that says so" {
     page = page_of("OS-404")
     expect page.status() == 404 and page.header("cache-control").contains("no-store")
     expect words_on(page).starts_with("NOT FOUND")
+  })
+}
+
+// A browser would show stray words in the head above the permit's status.
+test "a page's head has no words but its title" {
+  with_server(() => {
+    expect post_permit(admin(), "OS-1", expires_at: "2027-02-01T00:00:00Z").status() == 201
+    body = page_of("OS-1").body
+    (before_style, rest) = body.cut_text("<body>").0.cut_text("<style>")
+    after_style = rest?.cut_text("</style>").1 else panic("the page has no style")
+    expect model.texts_in(before_style + after_style) == ["EXPIRED: permit OS-1"]
   })
 }
 

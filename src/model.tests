@@ -50,7 +50,7 @@ data ShownConditions { speed_mph: Text, lanes: Text, escorts: Text }
 pub data ShownStretch { conditions: ShownConditions, bridges: List<Text> }
 
 // The texts between the tags of some HTML, as a browser shows them.
-fn texts_in(html: Str) -> List<Text> {
+pub fn texts_in(html: Str) -> List<Text> {
   texts = html.split('<').map(part => copy (part.cut('>').1 else part).trim())
   texts.filter(text => not text.is_empty()).map(text => {
     text

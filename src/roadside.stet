@@ -1,5 +1,7 @@
 // The pages that officers read at the roadside. They need no sign-in and no scripts, and each is a
 // single request, since the signal may be poor.
+part roadside_spec
+
 import markup
 import time
 import server/http { Anyone, Request, Response }
@@ -37,6 +39,14 @@ fn show(_: Anyone, request: Request, number: Str) -> Response {
 }
 
 fn permit_page(number: Str, permit: Permit, now: Moment) -> Html {
+  claim if permit.revoked_at is not none {
+    opens_with(result, "REVOKED", "not-in-force", number)
+  } else if now >= permit.expires_at {
+    opens_with(result, "EXPIRED", "not-in-force", number)
+  } else {
+    opens_with(result, "IN FORCE", "in-force", number)
+  }
+
   expiry = in_utc(permit.expires_at)
   match permit.standing(now) {
     :in_force(merged) => in_force_page(number, expiry, merged, now)
@@ -46,6 +56,8 @@ fn permit_page(number: Str, permit: Permit, now: Moment) -> Html {
 }
 
 fn in_force_page(number: Str, expiry: Str, merged: [Stretch], now: Moment) -> Html {
+  claim opens_with(result, "IN FORCE", "in-force", number)
+
   var sections = List<Html>()
   for index, stretch in merged {
     sections.push(stretch_section(stretch, index + 1, merged.size))
@@ -53,25 +65,27 @@ fn in_force_page(number: Str, expiry: Str, merged: [Stretch], now: Moment) -> Ht
 
   if merged.is_empty() { sections.push("<p>This route crosses no bridges.</p>") }
 
-  document(
-    "IN FORCE: permit {number}",
+  body: Html = """
+    <header class="in-force"><h1>IN FORCE</h1><p>Permit {number} is in force until {expiry}.</p></header>
+    <main>{sections}</main>
+    <footer><p>Lane 1 is the rightmost in the direction of travel.</p>{checked_at(now)}</footer>
     """
-      <header class="in-force"><h1>IN FORCE</h1><p>Permit {number} is in force until {expiry}.</p></header>
-      <main>{sections}</main>
-      <footer><p>Lane 1 is the rightmost in the direction of travel.</p>{checked_at(now)}</footer>
-      """,
-  )
+
+  prove banner("IN FORCE", "in-force").is_prefix_of(body.text())
+  document("IN FORCE: permit {number}", body)
 }
 
 fn ended_page(status: Str, number: Str, ending: Str, now: Moment) -> Html {
-  document(
-    "{status}: permit {number}",
+  claim opens_with(result, status, "not-in-force", number)
+
+  body: Html = """
+    <header class="not-in-force"><h1>{status}</h1><p>Permit {number} {ending}.</p></header>
+    <main><p>It no longer allows travel on any part of its route.</p></main>
+    <footer>{checked_at(now)}</footer>
     """
-      <header class="not-in-force"><h1>{status}</h1><p>Permit {number} {ending}.</p></header>
-      <main><p>It no longer allows travel on any part of its route.</p></main>
-      <footer>{checked_at(now)}</footer>
-      """,
-  )
+
+  prove banner(status, "not-in-force").is_prefix_of(body.text())
+  document("{status}: permit {number}", body)
 }
 
 const lookup_form: Html = """
@@ -120,13 +134,21 @@ fn stretch_section(stretch: Stretch, position: Int, total: Int) -> Html {
 // A page may be left open, so it says how old it is.
 fn checked_at(now: Moment) -> Html { "<p>Checked at {in_utc(now)}. Reload to check again.</p>" }
 
-fn document(title: Str, body: Html) -> Html {
+const preamble: Html = """
+  <!doctype html>
+  <html lang="en"><head><meta charset="utf-8">
+  <meta name="viewport" content="width=device-width, initial-scale=1">
+  <meta name="robots" content="noindex">
+
   """
-    <!doctype html>
-    <html lang="en"><head><meta charset="utf-8">
-    <meta name="viewport" content="width=device-width, initial-scale=1">
-    <meta name="robots" content="noindex">
-    <title>{title}</title>{style}</head>
+
+fn document(title: Str, body: Html) -> Html {
+  claim result.text() == up_to_body(title) + body.text() + "</body></html>" by {
+    unfold up_to_body(title)
+  }
+
+  """
+    {preamble}<title>{title}</title>{style}</head>
     <body>{body}</body></html>
     """
 }
