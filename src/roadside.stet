@@ -7,9 +7,10 @@ import time
 import server/http { Anyone, Request, Response }
 import server/page
 import server/verbs { Verbs }
+import ./bridges { Bridge, Lanes }
 import ./permits { Permit }
 import ./state { database }
-import ./stretches { Stretch }
+import ./stretches { Conditions, Stretch }
 
 const style: Html = embed "style.html"
 
@@ -47,6 +48,10 @@ fn permit_page(number: Str, permit: Permit, now: Moment) -> Html {
     opens_with(result, "IN FORCE", "in-force", number)
   }
 
+  claim if permit.standing(now) is :in_force(merged) {
+    is_in_force_page(result, number, in_utc(permit.expires_at), merged, now)
+  }
+
   expiry = in_utc(permit.expires_at)
   match permit.standing(now) {
     :in_force(merged) => in_force_page(number, expiry, merged, now)
@@ -57,21 +62,31 @@ fn permit_page(number: Str, permit: Permit, now: Moment) -> Html {
 
 fn in_force_page(number: Str, expiry: Str, merged: [Stretch], now: Moment) -> Html {
   claim opens_with(result, "IN FORCE", "in-force", number)
+  claim is_in_force_page(result, number, expiry, merged, now)
 
-  var sections = List<Html>()
+  var sections: Html = ""
   for index, stretch in merged {
-    sections.push(stretch_section(stretch, index + 1, merged.size))
+    invariant sections.text() == first_sections(merged, index)
+
+    sections.add(stretch_section(stretch, index + 1, merged.size))
   }
 
-  if merged.is_empty() { sections.push("<p>This route crosses no bridges.</p>") }
+  if merged.is_empty() { sections.add("<p>This route crosses no bridges.</p>") }
 
-  body: Html = """
+  header: Html = """
     <header class="in-force"><h1>IN FORCE</h1><p>Permit {number} is in force until {expiry}.</p></header>
-    <main>{sections}</main>
+    """
+
+  footer: Html = """
     <footer><p>Lane 1 is the rightmost in the direction of travel.</p>{checked_at(now)}</footer>
     """
 
+  body: Html = "{header}\n<main>{sections}</main>\n{footer}"
+  prove header.text() == in_force_header(number, expiry)
+  prove banner("IN FORCE", "in-force").is_prefix_of(header.text())
   prove banner("IN FORCE", "in-force").is_prefix_of(body.text())
+  prove footer.text() == in_force_footer(now)
+  prove sections.text() == main_content(merged)
   document("IN FORCE: permit {number}", body)
 }
 
@@ -113,21 +128,39 @@ fn missing_page() -> Html {
 }
 
 fn stretch_section(stretch: Stretch, position: Int, total: Int) -> Html {
+  claim result.text() == section_text(stretch, position, total) by {
+    unfold section_text(stretch, position, total)
+  }
+
   var extent = copy stretch.first_bridge(), bridge_list: Html = ""
   if stretch.bridges.size > 1 {
     extent.add(" to {stretch.last_bridge()}")
-    var items = List<Html>()
-    for bridge in stretch.bridges { items.push("<li>{bridge.name}</li>") }
+    var items: Html = ""
+    for done, bridge in stretch.bridges {
+      invariant items.text() == list_items(stretch.bridges[..done])
+
+      items.add("<li>{bridge.name}</li>")
+    }
+
     bridge_list = "<ul>{items}</ul>"
   }
 
-  conditions = stretch.conditions
+  prove extent == extent_text(stretch.bridges)
+  prove bridge_list.text() == bridge_list_text(stretch.bridges)
   """
     <section><h2>Stretch {position} of {total}: {extent}</h2><dl>
+    {condition_rows(stretch.conditions)}</dl>{bridge_list}</section>
+    """
+}
+
+fn condition_rows(conditions: Conditions) -> Html {
+  claim result.text() == conditions_text(conditions.speed_mph, conditions.lanes, conditions.escorts)
+
+  """
     <div><dt>Speed limit</dt><dd>{conditions.speed_mph} mph</dd></div>
     <div><dt>Allowed lanes</dt><dd>{conditions.lane_list()}</dd></div>
     <div><dt>Escorts</dt><dd>{conditions.escorts}</dd></div>
-    </dl>{bridge_list}</section>
+
     """
 }
 

@@ -1,7 +1,7 @@
 // Groups a route's neighboring bridges into stretches.
 must only panic explicitly
 
-import ./bridges { Bridge, Escorts, Lanes, Speed }
+import ./bridges { Bridge, Escorts, Lane, Lanes, Speed }
 
 pub data Conditions { speed_mph: Speed, lanes: Lanes, escorts: Escorts }
 
@@ -13,7 +13,34 @@ pub fn Stretch.last_bridge(self) -> Str { @bridges[@bridges.size - 1].name }
 // The allowed lanes from right to left, as in "1 or 2". A spreadsheet would take "1, 2" for a
 // date.
 pub fn Conditions.lane_list(self) -> Text {
-  @lanes.keys().sorted().map(lane => "{lane}").join(" or ")
+  claim result == lanes_text(@lanes)
+
+  in_order = @lanes.keys().sorted()
+  spec numbers = in_order.map(lane => Int(lane))
+  prove every lane in in_order { @lanes.has(lane) }
+  prove every lane in in_order { range_list(1, 33)[lane - 1] == lane }
+  prove every number in numbers { lane_numbers(@lanes).has(number) }
+  prove every lane in @lanes { in_order.has(lane) }
+  prove every number in lane_numbers(@lanes) { numbers.has(number) }
+  proof same_members_sorted(numbers, lane_numbers(@lanes), (a, b) => a < b)
+  in_order.map(lane => "{lane}").join(" or ")
+}
+
+pub spec fn lanes_text(lanes: Lanes) -> [u8] {
+  lane_numbers(lanes).map(lane => signed_decimal(lane)).join(" or ")
+}
+
+spec fn lane_numbers(lanes: Lanes) -> [Int] {
+  range_list(1, 33).filter(number => Lane.of(number) is some(lane) and lanes.has(lane))
+}
+
+// The order that lanes were posted in makes no difference to how they read.
+pub proof fn same_lanes_read_alike(a: Lanes, b: Lanes) {
+  require a.has_all(b), b.has_all(a)
+
+  claim lanes_text(a) == lanes_text(b)
+
+  prove lane_numbers(a) == lane_numbers(b)
 }
 
 // Bridges match only if all their conditions are the same (see NOTES.md), so the conditions that a
