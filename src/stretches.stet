@@ -1,7 +1,7 @@
 // Groups a route's neighboring bridges into stretches.
 must only panic explicitly
 
-import ./bridges { Bridge, Escorts, Lane, Lanes, Speed }
+import ./bridges { Bridge, Escorts, Lane, Lanes, Route, Speed }
 
 pub data Conditions { speed_mph: Speed, lanes: Lanes, escorts: Escorts }
 
@@ -45,7 +45,8 @@ pub proof fn same_lanes_read_alike(a: Lanes, b: Lanes) {
 
 // Bridges match only if all their conditions are the same (see NOTES.md), so the conditions that a
 // stretch's bridges share are also the strictest of each kind.
-pub fn merge(route: [Bridge]) -> List<Stretch> {
+pub fn merge(route: Route) -> List<Stretch> {
+  claim never panics
   claim are_right_for(result, route)
 
   var stretches = List<Stretch>()

@@ -1,0 +1,49 @@
+// What the sheet has to say, for the claims in sheet.stet. Keep it apart from the code that writes
+// the sheet, so that one slip can't change both.
+part of sheet
+
+// A CSV reader finds just these rows, once it has removed the ' marks that protect a spreadsheet.
+spec fn reads_back_as(sheet: csv.Writer, rows: [List<Text>]) -> Bool {
+  sheet.is_between_rows()
+    and sheet.escapes_formulas()
+    and sheet.separator_byte() == ','
+    and csv.is_written_table(sheet.pending_text(), rows, ',', true)
+}
+
+spec fn header() -> [Text] {
+  [
+    "permit", "expires_at", "stretch", "first_bridge", "last_bridge", "bridge_count", "speed_mph",
+    "lanes", "escorts",
+  ]
+}
+
+spec fn rows_for_all(permits: [(Text, Permit)], now: Moment) -> [List<Text>] {
+  permits.flat_map(((number, permit)) => rows_for(number, permit, now))
+}
+
+// A revoked or expired permit has no rows.
+spec fn rows_for(number: Str, permit: Permit, now: Moment) -> [List<Text>] {
+  :in_force(merged) = permit.standing(now) else return []
+  first_rows(number, time.Timestamp.of(permit.expires_at).text(), merged, merged.size)
+}
+
+spec fn first_rows(number: Str, expiry: Str, merged: [Stretch], count: Int) -> [List<Text>] {
+  if not (1 <= count <= merged.size) { return [] }
+  first_rows(number, expiry, merged, count - 1)
+    + [row_for(number, expiry, count, merged[count - 1])]
+}
+
+spec fn row_for(number: Str, expiry: Str, position: Int, stretch: Stretch) -> [Text] {
+  Stretch { conditions, bridges } = stretch
+  [
+    number,
+    expiry,
+    signed_decimal(position),
+    bridges[0].name,
+    bridges[bridges.size - 1].name,
+    signed_decimal(bridges.size),
+    signed_decimal(conditions.speed_mph),
+    stretches.lanes_text(conditions.lanes),
+    signed_decimal(conditions.escorts),
+  ]
+}
