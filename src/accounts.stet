@@ -16,6 +16,10 @@ const office_team = "office"
 pub const admin_or_key = http.Options { caller_kinds: ["_", "team_key"] }
 
 pub fn add_routes(edit router: http.Router<Text>) {
+  claim before http.Router.adds(_, route, _) {
+    route.entry is :credential or route.text == "POST /login"
+  }
+
   router.write("POST /logout", log_out)
   router.read("GET /keys", list_keys)
   router.write("DELETE /keys/:id", revoke_key)

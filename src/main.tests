@@ -371,6 +371,7 @@ test "a key posts and revokes permits until it's revoked itself" {
     expect office.delete("/keys/{key.text_at("id")}").status() == 204
     expect post_permit(script, "OS-3").status() == 401
     expect revoke(script, "OS-2").status() == 401
+    expect script.get("/stretches.csv").status() == 401
   })
 }
 

@@ -10,6 +10,8 @@ import ./sheet
 import ./state { State, database }
 
 pub fn add_routes(edit router: http.Router<Text>) {
+  claim before http.Router.adds(_, route, _) { route.entry is :credential }
+
   router.with(accounts.admin_or_key, office => {
     // These fit the longest route, even if every character of its names is escaped.
     office.with(

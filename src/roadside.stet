@@ -15,6 +15,8 @@ import ./stretches { Conditions, Stretch }
 const style: Html = embed "style.html"
 
 pub fn add_routes(edit router: http.Router<Text>) {
+  claim before http.Router.adds(_, route, _) { not route.writes }
+
   router.read("GET /", (_: Anyone) => page.html(200, lookup_page()))
   router.read("GET /permits", look_up)
   router.read("GET /permits/:number", show)

@@ -33,6 +33,10 @@ pub State is saved_state.Stored {
     final = permits.all_old_rows(before.permits, permit => permit.revoked_at is none)
     kept_final = tx.keeps_rule("a revocation is final", final)
     proved require kept_final
+
+    // A public route or a job has no user, and everyone who can sign in belongs to the office.
+    by_office = tx.user_id != "" or permits.all_changes(before.permits, (_, _, _) => false)
+    tx.guard_rule("only the office changes a permit", by_office)
   }
 }
 

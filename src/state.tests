@@ -8,8 +8,8 @@ const issued = Permit {
 }
 
 // Returns whether the rules let a change take one permit's row from `was` to `becomes`.
-fn is_allowed(was: Permit?, becomes: Permit?) -> Bool {
-  var before = State {}, tx = saved_state.fake_tx("clerk", Moment.epoch())
+fn is_allowed(was: Permit?, becomes: Permit?, user: Str = "clerk") -> Bool {
+  var before = State {}, tx = saved_state.fake_tx(user, Moment.epoch())
   if was is some(permit) { before.permits.insert("OS-1", permit) }
   var after = copy before
   match becomes {
@@ -33,4 +33,10 @@ test "a revocation is final" {
   expect is_allowed(issued, revoked)
   expect not is_allowed(revoked, issued)
   expect not is_allowed(revoked, Permit { ..issued, revoked_at: Moment.epoch() + 1h })
+}
+
+test "only the office changes a permit" {
+  expect not is_allowed(none, issued, user: "")
+  expect not is_allowed(issued, Permit { ..issued, revoked_at: Moment.epoch() }, user: "")
+  expect is_allowed(none, none, user: "")
 }
