@@ -24,23 +24,19 @@ pub fn of_active_permits(state: State, now: Moment) -> csv.Writer {
   claim reads_back_as(result, [header()] + rows_for_all(state.permits.entries(), now))
 
   var sheet = csv.Writer.for_people(',', Column.all.map(column => column.format))
-  names = Column.all.map(column => copy column.name)
-  sheet.write_row(names)
-  prove names == header()
+  sheet.write_row(Column.all.map(column => copy column.name))
   proof csv.written_table_grows(sheet.pending_text(), "", [header()], 0, sheet)
 
   spec entries = state.permits.entries()
   numbers = state.permits.all().keys()
-  prove numbers.size == entries.size
   for done, number in numbers {
+    // The sheet has the rows of the permits that are done.
     invariant reads_back_as(sheet, [header()] + rows_for_all(entries[..done], now))
 
     permit = state.permits.get(number) else panic("a listed permit is in the table")
     prove number == entries[done].0 and identical(permit, entries[done].1)
     spec so_far = [header()] + rows_for_all(entries[..done], now)
     add_permit(edit sheet, number, permit, now, proof_only(so_far))
-    prove rows_for_all(entries[..done + 1], now)
-      == rows_for_all(entries[..done], now) + rows_for(number, permit, now)
   }
 
   sheet
@@ -65,7 +61,6 @@ fn add_permit(
     spec start = sheet.pending_text()
     spec rows = so_far + first_rows(number, expiry, merged, index + 1)
     add_stretch(edit sheet, number, expiry, index + 1, stretch)
-    prove rows[..rows.size - 1] == so_far + first_rows(number, expiry, merged, index)
     proof csv.written_table_grows(sheet.pending_text(), start, rows, rows.size - 1, sheet)
   }
 }
@@ -85,6 +80,7 @@ fn add_stretch(edit sheet: csv.Writer, number: Str, expiry: Str, position: Int, 
   spec start = sheet.pending_text()
   spec row = row_for(number, expiry, position, stretch)
   for done, column in Column.all {
+    // The unfinished line has the row's first cells.
     invariant sheet.has_started_row(start, row, done)
 
     spec before = sheet

@@ -17,9 +17,7 @@ pub fn Conditions.lane_list(self) -> Text {
 
   in_order = @lanes.keys().sorted()
   spec numbers = in_order.map(lane => Int(lane))
-  prove every lane in in_order { @lanes.has(lane) }
   prove every lane in in_order { range_list(1, 33)[lane - 1] == lane }
-  prove every number in numbers { lane_numbers(@lanes).has(number) }
   prove every lane in @lanes { in_order.has(lane) }
   prove every number in lane_numbers(@lanes) { numbers.has(number) }
   proof same_members_sorted(numbers, lane_numbers(@lanes), (a, b) => a < b)
