@@ -568,6 +568,33 @@ test "after any action, every page and the sheet agree with a plain model" (acti
   })
 }
 
+// Generated routes tend to be short, with small numbers.
+test "a long route with every speed, lane and count of escorts reads back until it ends" {
+  with_server(() => {
+    office = admin()
+    route = List.filled_by(400, i => model.PostedBridge {
+      name: "Creek {i}",
+      speed_mph: i / 2 + 1,
+      lanes: [32 - i / 2 % 32, i / 2 % 32 + 1],
+      escorts: i / 2 % 101,
+    })
+
+    for number in ["OS-1", "OS-2"] {
+      expect post_permit(office, number, json.encode(route), "2027-03-01T09:30:00Z").status() == 201
+    }
+
+    expect revoke(office, "OS-2").status() == 200
+    permit = ModelPermit { route, expiry_hour: 9 }
+    for hour in [9, 10] {
+      rows = expect_page("OS-1", permit, hour)
+        + expect_page("OS-2", ModelPermit { ..permit, revoked_hour: 9 }, hour)
+      expect rows.size == if hour == 9 { 200 } else { 0 }
+      expect model.rows_in(office.get("/stretches.csv").body) == rows
+      wait(1h, jumps: 1)
+    }
+  })
+}
+
 test "posts and revocations at the same time each change only their own permit" {
   with_server(() => {
     office = admin()
