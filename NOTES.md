@@ -10,8 +10,9 @@
 2. A stretch is at least as strict as each of its bridges, and no driver is held to a stricter rule than the bridge has.
 3. Two adjacent stretches never have identical conditions.
 4. A revoked or expired permit's page says so before anything else, and neither the page nor the sheet lists its stretches.
-5. A posted permit is never lost or altered, and a revocation is never undone.
+5. A permit is stored as it was posted and is never lost or altered, and a revocation is never undone. Posting or revoking one permit leaves every other as it was.
 6. Only the permitting office can post or revoke a permit, or download the sheet.
+7. The page shows each bridge in order under its own speed, lanes and escorts, and the sheet agrees with it.
 
 ## Other rules
 - A permit's number is 1 to 40 capital letters, digits or hyphens. An officer may type it in either case.

@@ -36,14 +36,43 @@ With that `key`, post a permit, read its page, download the sheet and revoke the
 Permits are kept for good, on disk and in memory. 20,000 permits of 100 bridges took 340 MB of memory, a page 1 ms, and their 100 MB sheet 1 s. A sheet is built in memory, and may use 2 GiB.
 
 ## What's proved
+The proofs are about calls that return, and trust Stet's libraries for the store, HTTP, HTML and CSV.
+
+**Stretches**
 - Every bridge is in exactly one stretch, no stretch is empty, and the stretches keep the route's order.
 - A stretch's speed, lanes and escorts are at least as strict as each of its bridges', and no stricter.
 - Two adjacent stretches never have identical conditions.
 - A permit counts as in force, with those stretches, exactly when it hasn't been revoked and its expiry hasn't come.
-- No route removes a permit, changes its route or expiry, or undoes a revocation. This trusts the store's library, and is also checked on every write.
+
+**The page** that's written for a given permit and time
+- Its title and its body both start with REVOKED, EXPIRED or IN FORCE, whichever is true. REVOKED wins over EXPIRED.
+- A revoked or expired permit's page is the same whatever its route is, so it shows none of its bridges or conditions.
+- An in-force page lists the stretches and no others. Each bridge is named in order, with its name escaped, in a stretch that shows its own speed, lanes and escorts. Lanes are in the order of their numbers.
+
+**The sheet** that's written for the stored permits and a given time
+- It reads back as a header, and then a row for each stretch of each permit that's in force, by number and along the route. It has no other rows.
+- Those are the stretches that the page lists at that time, with the same first and last bridges, speed, lanes and escorts.
+
+**Saving**
+- A post saves just the number, route and expiry that were read from the request, unrevoked. A revocation changes only when the named permit was revoked, and keeps an earlier time.
+- Both leave every other permit as it was. A post of a number that's taken, or a revocation of one that isn't, fails and changes nothing.
+- No route removes a permit, changes its route or expiry, or undoes a revocation. This is also checked on every write.
+
+**Access**
+- The routes that post, revoke and download, and the account routes other than logging in, all require a credential. The compiler keeps other modules from posting, revoking or building the sheet.
+
+## What's checked at run time
+- A posted permit's limits, such as a speed of 1 to 200, are checked as it's read.
+- A write that changes a permit is refused unless it's made for a signed-in admin or a key.
 
 ## What's only tested
-- Reading a posted permit, and writing the page and the sheet from its stretches. That includes putting "revoked" or "expired" first, and escaping names.
-- That only the office can post, revoke and download, and that only an admin can manage keys.
+The proofs stop at the edges of a request. Generated routes, and generated runs of posts, revocations, waits and power failures, go through the whole server, and every page and the sheet are compared with a plain model. Those and the example tests cover:
+- Reading a posted permit, each limit from both sides, and that a valid post or revocation is accepted and saved.
+- That a request gets the page of the permit that it names, or the sheet, as of the current time, and that a page isn't cached.
+- How times are written, including "Checked at", and the rest of a revoked or expired page's words.
+- That a page's head has no stray words, that NOT FOUND doesn't repeat what was typed, and that a spreadsheet won't run a bridge's name.
+- That forged credentials and revoked keys are refused, and that only an admin can manage keys.
 - That an acknowledged permit or revocation survives crashes and disk faults, and that requests at the same time don't clash.
 - That the largest permit works in the built server.
+
+Nothing checks how a browser draws a page.
