@@ -6,7 +6,7 @@ import tasks
 import server/access_test { Customer }
 import server/request_search
 import server/scenarios {
-  Reply, TestClient, anonymous, as_user, kill, power_loss, start, stored_rows, wait,
+  Reply, TestClient, anonymous, as_user, checkpoint, kill, power_loss, start, stored_rows, wait,
 }
 import ./model
 
@@ -372,6 +372,16 @@ test "a key posts and revokes permits until it's revoked itself" {
     expect post_permit(script, "OS-3").status() == 401
     expect revoke(script, "OS-2").status() == 401
     expect script.get("/stretches.csv").status() == 401
+  })
+}
+
+test "a key that's sent in place of its id isn't logged" {
+  with_server(() => {
+    office = admin()
+    secret = new_key(office).text_at("key")
+    since = checkpoint()
+    expect office.delete("/keys/{secret}").status() == 404
+    expect not since.was_logged(secret)
   })
 }
 
