@@ -6,7 +6,8 @@ import tasks
 import server/access_test { Customer }
 import server/request_search
 import server/scenarios {
-  Reply, TestClient, anonymous, as_user, checkpoint, kill, power_loss, start, stored_rows, wait,
+  Reply, TestClient, anonymous, as_user, checkpoint, fill_in_path, kill, power_loss, served_routes,
+  start, stored_rows, wait,
 }
 import ./model
 
@@ -382,6 +383,24 @@ test "a key that's sent in place of its id isn't logged" {
     since = checkpoint()
     expect office.delete("/keys/{secret}").status() == 404
     expect not since.was_logged(secret)
+  })
+}
+
+// This finds each route by itself, including any that are added later.
+test "no credential is logged, whichever route's path it's put in" {
+  with_server(() => {
+    since = checkpoint()
+    login = anonymous().post("/login", `{"name":"admin","password":"a long password"}`)
+    office = as_user("admin").with_login(login)
+    secrets: List<Text> = [login.text_at("token"), new_key(office).text_at("key")]
+    for (method, pattern) in served_routes() {
+      if not pattern.contains(":") { continue }
+      for path in fill_in_path(pattern, secrets) {
+        expect office.call(method, path, "").status() == 404
+      }
+    }
+
+    expect secrets.filter(secret => since.was_logged(secret)).is_empty()
   })
 }
 
