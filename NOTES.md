@@ -13,6 +13,7 @@
 5. A permit is stored as it was posted and is never lost or altered, and a revocation is never undone. Posting or revoking one permit leaves every other as it was.
 6. Only the permitting office can post or revoke a permit, or download the sheet.
 7. The page shows each bridge in order under its own speed, lanes and escorts, and the sheet agrees with it.
+8. No key or session token is written to the log, even if a caller puts one in a path.
 
 ## Other rules
 - A permit's number is 1 to 40 capital letters, digits or hyphens. An officer may type it in either case.
@@ -28,3 +29,4 @@
 - The page and the sheet list a stretch's lanes in the order of their numbers.
 - The sheet has a row for each stretch, by permit number and then along the route. A cell that a spreadsheet would run or change starts with a '.
 - A key belongs to the office, and works until an admin revokes it, even after a change of password.
+- The log names each permit or key that's revoked, and who revoked it.

@@ -72,6 +72,7 @@ The proofs stop at the edges of a request. Generated routes, and generated runs 
 - How times are written, including "Checked at", and the rest of a revoked or expired page's words.
 - That a page's head has no stray words, that NOT FOUND doesn't repeat what was typed, and that a spreadsheet won't run a bridge's name.
 - That forged credentials and revoked keys are refused, and that only an admin can manage keys.
+- That revocations are logged, and that a key or a token in a path isn't.
 - That an acknowledged permit or revocation survives crashes and disk faults, and that requests at the same time don't clash.
 - That the largest permit works in the built server.
 

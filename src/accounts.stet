@@ -75,6 +75,7 @@ fn revoke_key(caller: SignedIn<Text>, request: Request, id: Str) -> Response {
   database.write(request, caller, (_, tx) => {
     tx.allow_when_full()
     api_keys.revoke(edit tx, :team(office_team), id)
+    tx.log_after_commit("key {id} was revoked by {caller.id}")
     http.empty(204)
   })
 }

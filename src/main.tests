@@ -17,10 +17,11 @@ fn with_server(scenario: fn()) {
   scenarios.run(main, settings: ["ADMIN_NAME=admin", "ADMIN_PASSWORD=a long password"], scenario)
 }
 
-fn admin() -> TestClient {
-  login = anonymous().post("/login", `{"name":"admin","password":"a long password"}`)
-  as_user("admin").with_login(login)
+fn log_in() -> Reply {
+  anonymous().post("/login", `{"name":"admin","password":"a long password"}`)
 }
+
+fn admin() -> TestClient { as_user("admin").with_login(log_in()) }
 
 // The first two bridges match, though their lanes are listed in different orders.
 const sample_route = `
@@ -390,7 +391,7 @@ test "a key that's sent in place of its id isn't logged" {
 test "no credential is logged, whichever route's path it's put in" {
   with_server(() => {
     since = checkpoint()
-    login = anonymous().post("/login", `{"name":"admin","password":"a long password"}`)
+    login = log_in()
     office = as_user("admin").with_login(login)
     secrets: List<Text> = [login.text_at("token"), new_key(office).text_at("key")]
     for (method, pattern) in served_routes() {
@@ -401,6 +402,22 @@ test "no credential is logged, whichever route's path it's put in" {
     }
 
     expect secrets.filter(secret => since.was_logged(secret)).is_empty()
+  })
+}
+
+// After a backup is restored, the log says which revocations have to be made again.
+test "each revocation of a permit or a key is logged" {
+  with_server(() => {
+    login = log_in()
+    office = as_user("admin").with_login(login)
+    key_id = new_key(office).text_at("id")
+    expect post_permit(office, "OS-1").status() == 201
+    since = checkpoint()
+    expect revoke(office, "OS-1").status() == 200 and revoke(office, "OS-2").status() == 404
+    expect office.delete("/keys/{key_id}").status() == 204
+    expect since.was_logged("permit OS-1 was revoked by {login.text_at("id")}")
+      and since.was_logged("key {key_id} was revoked by {login.text_at("id")}")
+    expect not since.was_logged("OS-2")
   })
 }
 

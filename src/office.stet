@@ -49,6 +49,7 @@ fn revoke(caller: SignedIn<Text>, request: Request, number: PermitNumber) -> Res
   database.write(request, caller, (state, tx) => {
     tx.allow_when_full()
     revoked_at = state.revoke(number, tx.now)
+    tx.log_after_commit("permit {number} was revoked by {caller.id}")
     http.json_of(200, Revoked { number, revoked_at })
   })
 }
