@@ -678,6 +678,16 @@ test "an officer finds a permit by typing its number" {
   })
 }
 
+test "an officer finds a permit by pasting its number from a document" {
+  with_server(() => {
+    expect post_permit(admin(), "OS-1").status() == 201
+    for pasted in ["OS-1\u{a0}", "OS\u{2011}1", "\u{202a}OS-1\u{202c}"] {
+      found = anonymous().get("/permits?number={pasted.percent_encode()}")
+      expect words_on(found).starts_with("IN FORCE | Permit OS-1 ")
+    }
+  })
+}
+
 // There's only one office, so every "customer" here is the same one, and shares its permits.
 fn set_up_office(name: Str) -> Customer {
   office = admin()
