@@ -688,6 +688,32 @@ test "an officer finds a permit by pasting its number from a document" {
   })
 }
 
+// Spaces and invisible marks, and then the characters that a document may use for a hyphen.
+const blanks = " \t\u{a0}\u{2009}\u{202f}\u{3000}\u{200b}\u{200e}\u{202a}\u{202c}\u{2060}\u{feff}"
+const hyphens = "-\u{2010}\u{2011}\u{2012}\u{2013}\u{2212}"
+
+test "whatever looks like a permit's number finds that permit, and nothing else does" {
+  with_server(() => {
+    office = admin()
+    for number in ["OS-1-A", "OS1A", "OS--1-A"] {
+      expect post_permit(office, number).status() == 201
+    }
+
+    for blank in blanks.chars {
+      for hyphen in hyphens.chars {
+        pasted = "{blank} Os{hyphen}1{hyphen}a {blank}"
+        found = anonymous().get("/permits?number={pasted.percent_encode()}")
+        expect words_on(found).starts_with("IN FORCE | Permit OS-1-A ")
+      }
+    }
+
+    // Each of these could stand for more than one number. A phone turns -- into the long dash.
+    for unclear in ["OS 1 A", "OS\u{ad}1\u{ad}A", "OS\u{2014}1-A"] {
+      expect anonymous().get("/permits?number={unclear.percent_encode()}").status() == 404
+    }
+  })
+}
+
 // There's only one office, so every "customer" here is the same one, and shares its permits.
 fn set_up_office(name: Str) -> Customer {
   office = admin()
