@@ -16,7 +16,7 @@
 8. No key or session token is written to the log, even if a caller puts one in a path.
 
 ## Other rules
-- A permit's number is 1 to 40 capital letters, digits or hyphens. An officer may type it in either case.
+- A permit's number is 1 to 40 capital letters, digits or hyphens. An officer may type it in either case, or paste it with typeset hyphens, or with spaces or invisible marks around it.
 - A number is used once. Posting it again gets 409, even after a revocation or an expiry, unless the request repeats an `idempotency-key` within a day.
 - A route has at most 5,000 bridges. Each has a name of up to 200 characters, a speed of 1 to 200 mph, at least one lane from 1 to 32, and 0 to 100 escorts. A missing or unknown field gets 400, so no condition is silently dropped.
 - The order of a bridge's lanes makes no difference, and a lane that's listed twice gets 400.

@@ -1,4 +1,5 @@
 // An issued permit, and whether it's in force.
+import unicode
 import ./bridges { Route }
 import ./stretches { Stretch }
 
@@ -8,6 +9,17 @@ const number_characters = ascii_set_where(c => c is 'A'..='Z' | '0'..='9' | '-')
 pub type PermitNumber = Text
   where 1 <= it.size <= 40 and it.bytes.all(c => number_characters.has(c)),
     "must be 1 to 40 capital letters, digits or hyphens"
+
+// An officer may have typed a number on a phone, or pasted it from a document that has typeset
+// hyphens and invisible marks.
+pub fn as_printed(typed: Str) -> Text {
+  var number = ""
+  for c in unicode.trim_where(typed, c => c.is_space() or unicode.is_default_ignorable(c)).chars {
+    number.push_char(if c is '\u{2010}'..='\u{2013}' | '\u{2212}' { '-' } else { c })
+  }
+
+  number.upper_ascii()
+}
 
 pub data Permit { route: Route, expires_at: Moment, revoked_at: Moment? = none }
 

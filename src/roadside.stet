@@ -29,8 +29,7 @@ fn look_up(caller: Anyone, request: Request, lookup: Lookup) -> Response {
 }
 
 fn show(_: Anyone, request: Request, number: Str) -> Response {
-  // An officer may have typed the number on a phone.
-  as_printed = number.trim().upper_ascii()
+  as_printed = permits.as_printed(number)
   now = Clock.now()
   response = database.read(request, state => match state.permits.get(as_printed) {
     some(permit) => page.html(200, permit_page(as_printed, permit, now))
