@@ -1,36 +1,11 @@
-// Sends the largest permit that the limits allow through each route of the built server, with real
-// sockets and files. It starts in an empty folder, with the server's path in PROGRAM and its
-// address in URL.
+// Sends the largest permit that the limits allow through each route of the built server.
 import csv
 import exec
-import json { Json }
-import settings
 import web
+import ./support/built { start }
 
 const most_bridges = 5_000
 const longest_name = 200
-const password = "a long password"
-
-data Session is Json { token: Text }
-data Key is Json { key: Text }
-
-// Starts the server, and waits until it says that it's ready.
-fn start() -> exec.Child {
-  program = settings.program("PROGRAM") else panic("PROGRAM isn't set")
-  options = exec.Start {
-    output: :pipe,
-    error: :inherit,
-    settings: [
-      exec.EnvVar { name: "ADMIN_NAME", value: "admin" },
-      exec.EnvVar { name: "ADMIN_PASSWORD", value: password },
-    ],
-    overrides: exec.any_environment(),
-  }
-
-  :started(server) = exec.start(program, options) else panic("the server didn't start")
-  if Exec.stream(server, :output)?.next() is none { panic("the server didn't start") }
-  server
-}
 
 // No two neighbors match, and each character of a name takes 12 bytes of JSON.
 fn largest_permit(number: Str, bridge_count: Int) -> List<u8> {
@@ -48,13 +23,8 @@ fn largest_permit(number: Str, bridge_count: Int) -> List<u8> {
 fn sheet_size(office: web.Client) -> Int { csv.rows(office.get("/stretches.csv").text(), ',').size }
 
 fn main() {
-  url = settings.url("URL") else panic("URL isn't set")
-  officer = web.Client { site: web.site(url) }
-  var office = copy officer, server = start()
-  login = json.object().put("name", "admin").put("password", password).finish()
-  office.auth = web.bearer_from_secret(office.post_json<Session>("/login", login).token, url)
-  new_key = json.object().put("label", "issuing").put("password", password).finish()
-  office.auth = web.bearer_from_secret(office.post_json<Key>("/keys", new_key).key, url)
+  var server = start()
+  (officer, office) = (built.officer(), built.office())
 
   _ = office.post("/permits", :bytes("application/json", largest_permit("OS-1", most_bridges)))
   too_long = web.Request {
