@@ -1,4 +1,5 @@
-// Stores many permits in a server that has little memory, and downloads their sheet.
+// Posts permits to a server that has little memory until it's full. However many it has accepted,
+// officers can read their pages, and the office can download the sheet and revoke a permit.
 import exec
 import web
 import ./support/built
@@ -24,16 +25,32 @@ fn check_sheet(office: web.Client, permit_count: Int) {
   }
 }
 
-fn main() {
-  var server = built.start(memory_limit)
-  office = built.office()
+fn check_status(number: Str, status: Str) {
+  if not built.officer().get("/permits/{number}").text().contains("<h1>{status}</h1>") {
+    panic("a page has the wrong status")
+  }
+}
 
-  // These take less than half of the memory.
-  permit_count = 2_500
-  for i in 0..permit_count {
-    if post_permit(office, "OS-{i}") != 201 { panic("a permit was refused") }
+fn main() {
+  var server = built.start(memory_limit), permit_count = 0
+  office = built.office()
+  loop {
+    status = post_permit(office, "OS-{permit_count}")
+    if status == 507 { break }
+    if status != 201 { panic("a permit was refused") }
+    permit_count += 1
+    if permit_count % 2_500 == 0 { check_sheet(office, permit_count) }
   }
 
+  if permit_count < 2_500 { panic("the server was full too soon") }
   check_sheet(office, permit_count)
+  check_status("OS-0", "IN FORCE")
+  _ = office.post("/permits/OS-0/revoke", :empty)
+
+  _ = exec.stop(server, :kill, 0s)
+  server = built.start(memory_limit)
+  check_sheet(office, permit_count - 1)
+  check_status("OS-0", "REVOKED")
+  check_status("OS-{permit_count - 1}", "IN FORCE")
   if exec.stop(server, :term, 10s) is not :exited(0) { panic("the server didn't stop cleanly") }
 }
