@@ -484,6 +484,17 @@ test "the sheet has the stretches of every active permit, and of no other" {
   })
 }
 
+test "the sheet is a download that Excel reads as UTF-8, and isn't cached" {
+  with_server(() => {
+    reply = admin().get("/stretches.csv")
+    expect reply.bytes().starts_with("\u{feff}permit,")
+    expect reply.header("content-type") == "text/csv; charset=utf-8"
+    expect reply.header("content-disposition").starts_with(`attachment; filename="stretches.csv"`)
+    expect reply.header("content-security-policy").contains("sandbox")
+    expect reply.header("cache-control").contains("no-store")
+  })
+}
+
 test "the page and the sheet list lanes in the order of their numbers" {
   with_server(() => {
     office = admin()

@@ -1,12 +1,14 @@
 // The routes that the permitting office's system calls.
+import error
 import json { Json }
+import tasks
 import server/http { Created, Reply, Request, Response, SignedIn }
 import server/sheets
 import server/verbs { Verbs }
 import ./accounts
 import ./bridges { Route }
 import ./permits { PermitNumber }
-import ./sheet
+import ./sheet { Sheet }
 import ./state { State, database }
 
 pub fn add_routes(edit router: http.Router<Text>) {
@@ -20,9 +22,9 @@ pub fn add_routes(edit router: http.Router<Text>) {
     )
     office.write("POST /permits/:number/revoke", revoke)
 
-    // The whole sheet is built in memory, so that it shows the permits as they were at one moment.
-    office.with(http.Options { time_limit: 300s, memory: 2 << 30 }, group => {
-      group.read("GET /stretches.csv", download_sheet)
+    // The sheet may pass over years of ended permits between one row and the next.
+    office.with(http.Options { cpu: 60s }, group => {
+      group.stream("GET /stretches.csv", download_sheet)
     })
   })
 }
@@ -54,10 +56,17 @@ fn revoke(caller: SignedIn<Text>, request: Request, number: PermitNumber) -> Res
   })
 }
 
-fn download_sheet(_: SignedIn<Text>, request: Request) -> Response {
-  now = Clock.now()
-  database.read(
-    request,
-    state => sheets.download("stretches.csv", sheet.of_active_permits(state, now)),
-  )
+// Excel needs this to show letters outside ASCII.
+const byte_order_mark = "\u{feff}"
+
+fn download_sheet(_: SignedIn<Text>, edit out: http.Stream) {
+  // This holds the state for the whole download, which costs little since permits seldom change.
+  var sheet = Sheet(database.state(), Clock.now())
+  out.send_with(http.user_file_download(sheets.content_type, "stretches.csv", []), to => {
+    to.add(byte_order_mark)
+    while sheet.next_part() is some(part) {
+      to.add(part)
+      if not tasks.yield_now() { fail error.unavailable() }
+    }
+  })
 }

@@ -19,86 +19,103 @@ table Column   | format: csv.ColumnFormat {
   escorts      | :general
 }
 
-// The rows are in the order of the permits' numbers, and then of each route.
-pub fn of_active_permits(state: State, now: Moment) -> csv.Writer {
-  claim reads_back_as(result, [header()] + rows_for_all(state.permits.entries(), now))
+// The sheet as of one moment. It's larger than the permits themselves, and may not fit in memory,
+// so it's given a part at a time: the header, and then each permit's rows, by number.
+pub type Sheet {
+  state: Frozen<State>,
+  now: Moment,
+  numbers: List<Text>,
+  parts_given: Size = 0,
+  given: ProofOnly<List<u8>> = proof_only([]),  // all those parts, joined
+}
+  claim are_numbers_of(@numbers, @state.permits.entries())
+  claim @parts_given <= 1 + @numbers.size
+  claim reads_back_as(@given, rows_in_parts(@parts_given, @state.permits.entries(), @now))
 
-  var sheet = csv.Writer.for_people(',', Column.all.map(column => column.format))
-  sheet.write_row(Column.all.map(column => copy column.name))
-  proof csv.written_table_grows(sheet.pending_text(), "", [header()], 0, sheet)
+pub fn Sheet.new(take state: Frozen<State>, now: Moment) -> Sheet {
+  claim identical(result.state, old state) and result.now == now and result.given == ""
 
-  spec entries = state.permits.entries()
-  numbers = state.permits.all().keys()
-  for done, number in numbers {
-    // The sheet has the rows of the permits that are done.
-    invariant reads_back_as(sheet, [header()] + rows_for_all(entries[..done], now))
-
-    permit = state.permits.get(number) else panic("a listed permit is in the table")
-    prove number == entries[done].0 and identical(permit, entries[done].1)
-    spec so_far = [header()] + rows_for_all(entries[..done], now)
-    add_permit(edit sheet, number, permit, now, proof_only(so_far))
-  }
-
-  sheet
+  Sheet { numbers: state.permits.all().keys(), state, now }
 }
 
-// `so_far` is the rows that the sheet already has.
-fn add_permit(
-  edit sheet: csv.Writer,
+// The part for a permit that has no rows is empty.
+pub fn Sheet.next_part(edit self) -> Text? {
+  claim identical(@state, old @state) and @now == old @now
+  claim if result is some(part) { @given == old @given + part } else { @given == old @given }
+  claim if result is none {
+    reads_back_as(@given, [header()] + rows_for_all(@state.permits.entries(), @now))
+  }
+
+  if @parts_given > @numbers.size { return none }
+
+  spec entries = @state.permits.entries()
+  spec so_far = rows_in_parts(@parts_given, entries, @now)
+  part = if @parts_given == 0 {
+    line = header_line()
+    proof one_more_line(@given, so_far, line, header())
+    line
+  } else {
+    number = @numbers[@parts_given - 1]
+    permit = @state.permits.get(number) else panic("a listed permit is in the table")
+    prove identical(permit, entries[@parts_given - 1].1)
+    permit_lines(number, permit, @now, @given, proof_only(so_far))
+  }
+
+  @given = proof_only(@given + part)
+  @parts_given += 1
+  part
+}
+
+fn header_line() -> Text {
+  claim is_line_for(result, header())
+
+  var line = csv.Writer.for_people(',')
+  line.write_row(Column.all.map(column => copy column.name))
+  line.take_text()
+}
+
+// `given` is the sheet's text before these lines, and `so_far` is the rows in it.
+fn permit_lines(
   number: Str,
   permit: Permit,
   now: Moment,
+  given: ProofOnly<List<u8>>,
   so_far: ProofOnly<[List<Text>]>,
-) {
-  proved require reads_back_as(sheet, so_far)
-  claim reads_back_as(sheet, so_far + rows_for(number, permit, now))
+) -> Text {
+  proved require reads_back_as(given, so_far)
+  claim reads_back_as(given + result, so_far + rows_for(number, permit, now))
 
-  :in_force(merged) = permit.standing(now) else return
+  :in_force(merged) = permit.standing(now) else return ""
   expiry = time.Timestamp.of(permit.expires_at).text()
+  var lines = ""
   for index, stretch in merged {
-    invariant reads_back_as(sheet, so_far + first_rows(number, expiry, merged, index))
+    invariant reads_back_as(given + lines, so_far + first_rows(number, expiry, merged, index))
 
-    spec start = sheet.pending_text()
-    spec rows = so_far + first_rows(number, expiry, merged, index + 1)
-    add_stretch(edit sheet, number, expiry, index + 1, stretch)
-    proof csv.written_table_grows(sheet.pending_text(), start, rows, rows.size - 1, sheet)
+    line = stretch_line(number, expiry, index + 1, stretch)
+    spec rows = so_far + first_rows(number, expiry, merged, index)
+    proof one_more_line(given + lines, rows, line, row_for(number, expiry, index + 1, stretch))
+    lines.add(line)
   }
+
+  lines
 }
 
-fn add_stretch(edit sheet: csv.Writer, number: Str, expiry: Str, position: Int, stretch: Stretch) {
-  proved require sheet.is_between_rows()
-  claim sheet.is_between_rows()
-  claim sheet.escapes_formulas() == (old sheet).escapes_formulas()
-    and sheet.separator_byte() == (old sheet).separator_byte()
-  claim csv.appends_row(
-    sheet.pending_text(),
-    (old sheet).pending_text(),
-    row_for(number, expiry, position, stretch),
-    sheet,
-  )
+fn stretch_line(number: Str, expiry: Str, position: Int, stretch: Stretch) -> Text {
+  claim is_line_for(result, row_for(number, expiry, position, stretch))
 
-  spec start = sheet.pending_text()
-  spec row = row_for(number, expiry, position, stretch)
-  for done, column in Column.all {
-    // The unfinished line has the row's first cells.
-    invariant sheet.has_started_row(start, row, done)
+  cells = Column.all.map(column => match column {
+    :permit => copy number
+    :expires_at => copy expiry
+    :stretch => "{position}"
+    :first_bridge => copy stretch.first_bridge()
+    :last_bridge => copy stretch.last_bridge()
+    :bridge_count => "{stretch.bridges.size}"
+    :speed_mph => "{stretch.conditions.speed_mph}"
+    :lanes => stretch.conditions.lane_list()
+    :escorts => "{stretch.conditions.escorts}"
+  })
 
-    spec before = sheet
-    sheet.write_cell(match column {
-      :permit => number
-      :expires_at => expiry
-      :stretch => "{position}"
-      :first_bridge => stretch.first_bridge()
-      :last_bridge => stretch.last_bridge()
-      :bridge_count => "{stretch.bridges.size}"
-      :speed_mph => "{stretch.conditions.speed_mph}"
-      :lanes => stretch.conditions.lane_list()
-      :escorts => "{stretch.conditions.escorts}"
-    })
-
-    proof csv.started_row_grows(sheet, before, start, row, done)
-  }
-
-  proof csv.started_row_ends(sheet, start, row)
-  sheet.end_row()
+  var line = csv.Writer.for_people(',', Column.all.map(column => column.format))
+  line.write_row(cells)
+  line.take_text()
 }

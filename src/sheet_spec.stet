@@ -3,11 +3,29 @@
 part of sheet
 
 // A CSV reader finds just these rows, once it has removed the ' marks that protect a spreadsheet.
-spec fn reads_back_as(sheet: csv.Writer, rows: [List<Text>]) -> Bool {
-  sheet.is_between_rows()
-    and sheet.escapes_formulas()
-    and sheet.separator_byte() == ','
-    and csv.is_written_table(sheet.pending_text(), rows, ',', true)
+spec fn reads_back_as(text: [u8], rows: [List<Text>]) -> Bool {
+  csv.is_written_table(text, rows, ',', true)
+}
+
+spec fn is_line_for(line: [u8], row: [Text]) -> Bool {
+  csv.appends_row(line, "", row, csv.Writer.for_people(','))
+}
+
+proof fn one_more_line(text: [u8], rows: [List<Text>], line: [u8], row: [Text]) {
+  require reads_back_as(text, rows), is_line_for(line, row)
+
+  claim reads_back_as(text + line, rows + [row])
+
+  csv.written_table_grows(text + line, text, rows + [row], rows.size, csv.Writer.for_people(','))
+}
+
+spec fn are_numbers_of(numbers: [Text], permits: [(Text, Permit)]) -> Bool {
+  numbers.size == permits.size and every i in 0..numbers.size { numbers[i] == permits[i].0 }
+}
+
+spec fn rows_in_parts(count: Int, permits: [(Text, Permit)], now: Moment) -> [List<Text>] {
+  if not (1 <= count <= 1 + permits.size) { return [] }
+  [header()] + rows_for_all(permits[..count - 1], now)
 }
 
 spec fn header() -> [Text] {
