@@ -520,6 +520,15 @@ test "a bridge's name can't run as a formula or break its row" {
   })
 }
 
+test "a spreadsheet won't take a permit's number or a bridge's name for a date" {
+  with_server(() => {
+    office = admin()
+    expect post_permit(office, "OCT-2041", one_bridge("MAR-4-11")).status() == 201
+    expect sheet_rows(office)
+      == [sheet_header, "'OCT-2041|2027-03-05T17:00:00Z|1|'MAR-4-11|'MAR-4-11|1|45|1|0"]
+  })
+}
+
 type RouteRecipes = List<model.RouteRecipe> where it.size <= 8
 
 test "any route reads back from its page, and the sheet agrees" (recipes: RouteRecipes) {
