@@ -529,6 +529,49 @@ test "a spreadsheet won't take a permit's number or a bridge's name for a date" 
   })
 }
 
+// The cell that the sheet has for each of these bridges' names.
+fn cells_for(names: [Text]) -> List<Text> {
+  office = admin()
+  route = List.filled_by(names.size, i => {
+    model.PostedBridge { name: names[i], speed_mph: 20 + i % 2, lanes: [1], escorts: 0 }
+  })
+
+  expect post_permit(office, "OS-1", json.encode(route)).status() == 201
+  csv.rows(office.get("/stretches.csv").body, ',')[1..].map(row => copy row[3])
+}
+
+test "any date or time in a name is marked as text" {
+  with_server(() => {
+    var names: List<Text> = ["3/4", "3-4-11", "1:30", "5 PM", "5:30 am", "Sept 9", "Mar 4 5:30 PM"]
+    for month in "January February March April May June July August September October November December".words() {
+      for word in [copy month, copy month[..3], month[..3].upper_ascii(), month.lower_ascii()] {
+        for gap in ["", " ", "-", "/"] {
+          names.append(["{word}{gap}12", "12{gap}{word}", "4{gap}{word}{gap}2011"])
+        }
+      }
+    }
+
+    expect cells_for(names).filter(cell => not cell.starts_with("'")) == []
+  })
+}
+
+// Excel shows the mark, so it's only put where it's needed.
+test "an ordinary name isn't marked" {
+  with_server(() => {
+    names: List<Text> = [
+      "I-80 over Mill Creek",
+      "May",
+      "May Creek 2",
+      "Marsh 12",
+      "MA-2",
+      "P-1042",
+      "Río 5",
+      "12",
+    ]
+    expect cells_for(names) == names
+  })
+}
+
 type RouteRecipes = List<model.RouteRecipe> where it.size <= 8
 
 test "any route reads back from its page, and the sheet agrees" (recipes: RouteRecipes) {
