@@ -27,6 +27,6 @@
 - Pages and the sheet give times in UTC, and pages leave out the seconds. An expiry that falls outside the years 0 to 9999 in UTC is shown as the nearest moment inside them. A permit's page is never cached, and says when it was checked.
 - The NOT FOUND page never repeats what was typed.
 - The page and the sheet list a stretch's lanes in the order of their numbers.
-- The sheet shows the permits as they were when its download began. It has a row for each stretch, by permit number and then along the route. A cell that a spreadsheet would run or change starts with a '.
+- The sheet shows the permits as they were when its download began. It has a row for each stretch, by permit number and then along the route. A cell that a spreadsheet would run, or read as another number, a date or a time, starts with a '. Only English names of months are looked for, as in MAR-12.
 - A key belongs to the office, and works until an admin revokes it, even after a change of password.
 - The log names each permit or key that's revoked, and who revoked it.

@@ -115,7 +115,30 @@ fn stretch_line(number: Str, expiry: Str, position: Int, stretch: Stretch) -> Te
     :escorts => "{stretch.conditions.escorts}"
   })
 
-  var line = csv.Writer.for_people(',', Column.all.map(column => column.format))
+  // :words doesn't mark a date like MAR-12, and :codes for a whole column would mark I-80 too.
+  formats = Column.all.map(column => {
+    may_be_date = column.format is :words and has_only_date_words(cells[Int(column)])
+    if may_be_date { csv.ColumnFormat.codes } else { column.format }
+  })
+
+  var line = csv.Writer.for_people(',', formats)
   line.write_row(cells)
   line.take_text()
+}
+
+const non_letters = ascii_set_where(c => not c.is_letter())
+
+// True if the cell has words, and they're all ones that a spreadsheet allows in a date or a time.
+fn has_only_date_words(cell: Str) -> Bool {
+  cell.bytes.any(c => c.is_letter())
+    and cell.split_in(non_letters).all(word => word.is_empty() or is_date_word(word.lower_ascii()))
+}
+
+const months: List<Text> = [
+  "january", "february", "march", "april", "may", "june", "july", "august", "september", "october",
+  "november", "december",
+]
+
+fn is_date_word(word: Str) -> Bool {
+  word is "am" | "pm" or word.size >= 3 and months.any(month => month.starts_with(word))
 }
