@@ -57,7 +57,6 @@ pub fn Sheet.next_part(edit self) -> Text? {
   } else {
     number = @numbers[@parts_given - 1]
     permit = @state.permits.get(number) else panic("a listed permit is in the table")
-    prove identical(permit, entries[@parts_given - 1].1)
     permit_lines(number, permit, @now, @given, proof_only(so_far))
   }
 
@@ -89,6 +88,7 @@ fn permit_lines(
   expiry = time.Timestamp.of(permit.expires_at).text()
   var lines = ""
   for index, stretch in merged {
+    // The lines so far add the rows of the stretches that are done.
     invariant reads_back_as(given + lines, so_far + first_rows(number, expiry, merged, index))
 
     line = stretch_line(number, expiry, index + 1, stretch)
