@@ -1,9 +1,13 @@
 # Notes
 
 ## Open questions
+- **How should the office lock out an admin?** SPEC.md says nothing of accounts, and today it can't. Starting with a new `ADMIN_NAME` adds a second admin, but the first can still make keys and revoke permits, and a new `ADMIN_PASSWORD` is ignored. So someone who steals the password and changes it keeps access for good. A route could let one admin remove another, or a new `ADMIN_NAME` could replace the old one.
 - **When do two bridges have "matching" conditions?** SPEC.md doesn't say, and its "strictest rule of each kind" suggests that they may differ. Here they match only if the speed, the lanes and the escorts are all the same, so a stretch's strictest rule is the one that all its bridges share. Any looser match would show an officer a stricter rule than some bridge has, and a driver could be cited for it. If near matches should merge, the owner has to say how near.
 - **Who may read a roadside page?** SPEC.md gives officers no accounts, so anyone who has or guesses a permit's number can. The page shows the route and its conditions, and nothing about the carrier or the load. If routes are confidential, officers need a sign-in.
 - **Can a permit be amended, or start on a later day?** SPEC.md has neither. A permit is in force from when it's posted, and the office corrects one by revoking it and posting another under a new number.
+- **How long should ended permits be kept?** They're kept for good, in memory, so the server fills up in the end, and then refuses every new permit until it's given more. 512 MB held about 21,000 permits of 100 bridges. Dropping an ended permit's route would free most of that, but the record of it would be lost.
+- **Should a bridge's name be refused if it can't be read?** A name may have control, invisible or right-to-left marks, or nothing else, so it can look blank or reversed on the page. It's accepted, since only the office posts names, and refusing one would leave an issued permit with no page.
+- **Should an expiry be final?** If the server's clock is set back past it, the permit shows as in force again, with the wrong time under "Checked at". Saving each expiry would stop that, but a clock that jumped ahead would then end permits for good.
 
 ## Rules that must always hold
 1. Every bridge on the route is in exactly one stretch, and the stretches keep the route's order.

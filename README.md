@@ -7,7 +7,7 @@ An HTTP service for oversize-load permits. The permitting office posts each perm
     stet build
     ADMIN_NAME=admin ADMIN_PASSWORD='a long password' tmp/main
 
-That adds the admin on the first start, listens on 127.0.0.1:8080 and saves in data/. `HOST`, `PORT` and `DATA` change those, and `HOSTS` lists the names that it answers to.
+That adds the admin on the first start, listens on 127.0.0.1:8080 and saves in data/. `HOST`, `PORT` and `DATA` change those, and `HOSTS` lists the names that it answers to. A later start doesn't reset the password, and nothing removes an admin (see NOTES.md).
 
 Log in, and use the `token` that comes back to make a key for the office's scripts:
 
@@ -37,6 +37,8 @@ Permits are kept for good, on disk and in memory. 10,000 permits of 100 bridges 
 
 The sheet is sent as it's written, so it can be larger than memory. A script should check that the download finished, as curl's exit code does, since a server that stops cuts it short.
 
+Pages need no sign-in, so put a proxy that buffers replies in front of a public server. Without one, a few hundred stalled requests for a very long route can make other pages of over 64 KB get 503.
+
 ## What's proved
 The proofs are about calls that return, and trust Stet's libraries for the store, HTTP, HTML and CSV.
 
@@ -52,11 +54,11 @@ The proofs are about calls that return, and trust Stet's libraries for the store
 - An in-force page lists the stretches and no others. Each bridge is named in order, with its name escaped, in a stretch that shows its own speed, lanes and escorts. Lanes are in the order of their numbers.
 
 **The sheet** that's written for the stored permits and a given time
-- It reads back as a header, and then a row for each stretch of each permit that's in force, by number and along the route. It has no other rows.
+- Once its ' marks are removed, it reads back as a header, and then a row for each stretch of each permit that's in force, by number and along the route. It has no other rows.
 - Those are the stretches that the page lists at that time, with the same first and last bridges, speed, lanes and escorts.
 
 **Saving**
-- A post saves just the number, route and expiry that were read from the request, unrevoked. A revocation changes only when the named permit was revoked, and keeps an earlier time.
+- A post saves just the number, route and expiry that were read from the request, unrevoked. A revocation only marks the named permit as revoked, and a second one keeps the first time.
 - Both leave every other permit as it was. A post of a number that's taken, or a revocation of one that isn't, fails and changes nothing.
 - No route removes a permit, changes its route or expiry, or undoes a revocation. This is also checked on every write.
 
@@ -70,7 +72,7 @@ The proofs are about calls that return, and trust Stet's libraries for the store
 ## What's only tested
 The proofs stop at the edges of a request. Generated routes, and generated runs of posts, revocations, waits and power failures, go through the whole server, and every page and the sheet are compared with a plain model. Those and the example tests cover:
 - Reading a posted permit, each limit from both sides, and that a valid post or revocation is accepted and saved.
-- That a request gets the page of the permit that it names, or the sheet, as of the current time, and that a page isn't cached.
+- That a request gets the page of the permit that it names, or the whole sheet, as of the current time, and that a page isn't cached.
 - How times are written, including "Checked at", and the rest of a revoked or expired page's words.
 - That a page's head has no stray words, that NOT FOUND doesn't repeat what was typed, and that a name which a spreadsheet would run, or take for a date, is marked as text.
 - That forged credentials and revoked keys are refused, and that only an admin can manage keys.
