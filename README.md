@@ -33,7 +33,7 @@ With that `key`, post a permit, read its page, download the sheet and revoke the
 | A key or an admin | `POST /permits`, `POST /permits/:number/revoke`, `GET /stretches.csv` |
 | An admin | `POST /keys`, `GET /keys`, `DELETE /keys/:id`, `POST /logout`, `POST /password` with `password` and `new_password` |
 
-Permits are kept for good, on disk and in memory. 10,000 permits of 100 bridges took 190 MB of memory, a page 1 ms, and their 108 MB sheet about 2 s. Once permits fill three quarters of `STET_MEMORY`, or of the machine's memory, new ones get 507.
+Permits are kept for good, on disk and in memory. 10,000 permits of 100 bridges took 190 MB of memory, a page 1 ms, and their 108 MB sheet about 2 s. Once permits fill three quarters of `STET_MEMORY`, or of the machine's memory, new ones get 507. Add memory before then, since a full server may also give 503 for a very long route's page, or for the sheet if its permits are many and short.
 
 The sheet is sent as it's written, so it can be larger than memory. A script should check that the download finished, as curl's exit code does, since a server that stops cuts it short.
 
@@ -78,6 +78,6 @@ The proofs stop at the edges of a request. Generated routes, and generated runs 
 - That forged credentials and revoked keys are refused, and that only an admin can manage keys.
 - That revocations are logged, and that a key or a token in a path isn't.
 - That an acknowledged permit or revocation survives crashes and disk faults, and that requests at the same time don't clash.
-- That the largest permit works in the built server, and that a full server still gives pages and the sheet, and takes revocations.
+- That the largest permit works in the built server, and that one that's full of 100-bridge permits still gives pages and the sheet, and takes revocations.
 
 Nothing checks how a browser draws a page, or how a real spreadsheet opens the sheet.
