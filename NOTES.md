@@ -2,12 +2,7 @@
 
 ## Open questions
 - **How should the office lock out an admin?** SPEC.md says nothing of accounts, and today it can't. Starting with a new `ADMIN_NAME` adds a second admin, but the first can still make keys and revoke permits, and a new `ADMIN_PASSWORD` is ignored. So someone who steals the password and changes it keeps access for good. A route could let one admin remove another, or a new `ADMIN_NAME` could replace the old one.
-- **When do two bridges have "matching" conditions?** SPEC.md doesn't say, and its "strictest rule of each kind" suggests that they may differ. Here they match only if the speed, the lanes and the escorts are all the same, so a stretch's strictest rule is the one that all its bridges share. Any looser match would show an officer a stricter rule than some bridge has, and a driver could be cited for it. If near matches should merge, the owner has to say how near.
-- **Who may read a roadside page?** SPEC.md gives officers no accounts, so anyone who has or guesses a permit's number can. The page shows the route and its conditions, and nothing about the carrier or the load. If routes are confidential, officers need a sign-in.
-- **Can a permit be amended, or start on a later day?** SPEC.md has neither. A permit is in force from when it's posted, and the office corrects one by revoking it and posting another under a new number.
-- **How long should ended permits be kept?** They're kept for good, in memory, so the server fills up in the end, and then refuses every new permit until it's given more. 512 MB held about 21,000 permits of 100 bridges. Dropping an ended permit's route would free most of that, but the record of it would be lost.
 - **Should a bridge's name be refused if it can't be read?** A name may have control, invisible or right-to-left marks, or nothing else, so it can look blank or reversed on the page. It's accepted, since only the office posts names, and refusing one would leave an issued permit with no page.
-- **Should an expiry be final?** If the server's clock is set back past it, the permit shows as in force again, with the wrong time under "Checked at". Saving each expiry would stop that, but a clock that jumped ahead would then end permits for good.
 
 ## Rules that must always hold
 1. Every bridge on the route is in exactly one stretch, and the stretches keep the route's order.
@@ -20,13 +15,17 @@
 8. No key or session token is written to the log, even if a caller puts one in a path.
 
 ## Other rules
+- Bridges match only when their speed, lanes and escorts are all the same.
+- Anyone who has a permit's number may read its page.
+- A permit is in force from when it's posted. The office corrects one by revoking it and posting another under a new number.
+- Ended permits are kept whole, for good. The office adds memory as they grow.
 - A permit's number is 1 to 40 capital letters, digits or hyphens. An officer may type it in either case, or paste it with typeset hyphens, or with spaces or invisible marks around it.
 - A number is used once. Posting it again gets 409, even after a revocation or an expiry, unless the request repeats an `idempotency-key` within a day.
 - A route has at most 5,000 bridges. Each has a name of up to 200 characters, a speed of 1 to 200 mph, at least one lane from 1 to 32, and 0 to 100 escorts. A missing or unknown field gets 400, so no condition is silently dropped.
 - The order of a bridge's lanes makes no difference, and a lane that's listed twice gets 400.
 - A bridge that's listed twice is crossed twice, and is shown twice.
 - A route may have no bridges. Its page says so, and it has no rows in the sheet.
-- A permit is expired from the moment in `expires_at`, by the server's clock. One that has already expired may still be posted.
+- A permit is expired from the moment in `expires_at`, by the server's clock, so setting that back puts it in force again. One that has already expired may still be posted.
 - A permit that's both revoked and expired is shown as revoked. Revoking it again keeps the first time.
 - Pages and the sheet give times in UTC, and pages leave out the seconds. An expiry that falls outside the years 0 to 9999 in UTC is shown as the nearest moment inside them. A permit's page is never cached, and says when it was checked.
 - The NOT FOUND page never repeats what was typed.

@@ -33,6 +33,8 @@ With that `key`, post a permit, read its page, download the sheet and revoke the
 | A key or an admin | `POST /permits`, `POST /permits/:number/revoke`, `GET /stretches.csv` |
 | An admin | `POST /keys`, `GET /keys`, `DELETE /keys/:id`, `POST /logout`, `POST /password` with `password` and `new_password` |
 
+Keep the server's clock right, as with NTP, since expiry goes by it. A clock that's behind shows an expired permit as in force, and one that's ahead ends a permit early.
+
 Permits are kept for good, on disk and in memory. 10,000 permits of 100 bridges took 190 MB of memory, a page 1 ms, and their 108 MB sheet about 2 s. Once permits fill three quarters of `STET_MEMORY`, or of the machine's memory, new ones get 507. Add memory before then, since a full server may also give 503 for a very long route's page, or for the sheet if its permits are many and short.
 
 The sheet is sent as it's written, so it can be larger than memory. A script should check that the download finished, as curl's exit code does, since a server that stops cuts it short.
