@@ -17,8 +17,8 @@ fn with_server(scenario: fn()) {
   scenarios.run(main, settings: ["ADMIN_NAME=admin", "ADMIN_PASSWORD=a long password"], scenario)
 }
 
-fn log_in() -> Reply {
-  anonymous().post("/login", `{"name":"admin","password":"a long password"}`)
+fn log_in(name: Str = "admin", password: Str = "a long password") -> Reply {
+  anonymous().post("/login", json.object().put("name", name).put("password", password).finish())
 }
 
 fn admin() -> TestClient { as_user("admin").with_login(log_in()) }
@@ -447,6 +447,96 @@ test "a new password or a logout ends the admin's session, and not the office's 
     expect renewed.post("/logout", "").status() == 204
     expect renewed.get("/keys").status() == 401
     expect post_permit(script, "OS-1").status() == 201
+  })
+}
+
+// A setting that's empty counts as not set.
+fn start_as(name: Str, password: Str) { start(["ADMIN_NAME={name}", "ADMIN_PASSWORD={password}"]) }
+
+// Each way that an admin has to act for the office.
+data Access { name: Text, password: Text, session: TestClient, script: TestClient, key_id: Text }
+
+fn access_as(name: Str, password: Str) -> Access {
+  session = as_user(name).with_login(log_in(name, password))
+  key = new_key(session, password)
+  Access { name, password, session, script: script_with(key), key_id: key.text_at("id") }
+}
+
+const all_work: List<Int> = [200, 200, 200]
+const none_works: List<Int> = [401, 401, 401]
+
+// What the password, the session and the key get now.
+fn Access.statuses(self) -> List<Int> {
+  [
+    log_in(@name, @password).status(),
+    @session.get("/stretches.csv").status(),
+    @script.get("/stretches.csv").status(),
+  ]
+}
+
+test "a new ADMIN_NAME locks out the earlier admin, and their old name doesn't let them back" {
+  with_server(() => {
+    stolen = access_as("admin", "a long password")
+    expect post_permit(stolen.script, "OS-1").status() == 201
+
+    start_as("office2", "a second password")
+    expect revoke(stolen.session, "OS-1").status() == 401
+    expect revoke(stolen.script, "OS-1").status() == 401
+    expect stolen.statuses() == none_works
+    expect words_on(page_of("OS-1")).starts_with("IN FORCE")
+
+    session = as_user("office2").with_login(log_in("office2", "a second password"))
+    expect session.get("/keys").int_at("keys.size") == 0
+    office = access_as("office2", "a second password")
+    expect revoke(office.script, "OS-1").status() == 200
+
+    for old_name in ["admin", "ADMIN", " admin "] {
+      start_as(old_name, "a long password")
+      expect stolen.statuses() == none_works and office.statuses() == all_work
+    }
+  })
+}
+
+test "a start that adds no admin locks nobody out" {
+  with_server(() => {
+    start_as("office2", "a second password")
+    office = access_as("office2", "a second password")
+    for (name, password) in [
+      ("office2", "another password"),
+      ("", ""),
+      ("office3", ""),
+      ("office3", "x"),
+      ("office3\u{200b}", "a third password"),
+    ] {
+      start_as(name, password)
+      expect office.statuses() == all_work
+    }
+
+    start_as("office3", "a third password")
+    expect office.statuses() == none_works
+    expect log_in("office3", "a third password").status() == 200
+  })
+}
+
+test "the log names the admin and every key that a new ADMIN_NAME ends" {
+  with_server(() => {
+    login = log_in()
+    stolen = as_user("admin").with_login(login)
+
+    // That's as many as the office can have.
+    keys = List.filled_by(100, _ => new_key(stolen))
+    since = checkpoint()
+    start_as("office2", "a second password")
+    new_id = log_in("office2", "a second password").text_at("id")
+    expect since.was_logged(
+      "admin admin ({login.text_at("id")}) was replaced by office2 ({new_id})"
+    )
+    for key in keys {
+      expect since.was_logged("key {key.text_at("id")} was revoked by {new_id}")
+      expect not since.was_logged(key.text_at("key"))
+    }
+
+    expect not since.was_logged("a second password")
   })
 }
 
