@@ -6,8 +6,8 @@ import tasks
 import server/access_test { Customer }
 import server/request_search
 import server/scenarios {
-  Reply, TestClient, anonymous, as_user, checkpoint, fill_in_path, kill, power_loss, served_routes,
-  start, stored_rows, wait,
+  Reply, TestClient, anonymous, as_user, becomes_true, checkpoint, fill_in_path, kill, power_loss,
+  send_sigterm, served_routes, start, stored_rows, wait,
 }
 import ./model
 
@@ -537,6 +537,118 @@ test "the log names the admin and every key that a new ADMIN_NAME ends" {
     }
 
     expect not since.was_logged("a second password")
+  })
+}
+
+// An admin's name is the same in either case.
+table AdminName | setting: Str {
+  unset         | ""
+  admin         | "admin"
+  capitalized   | "Admin"
+  office2       | "office2"
+  office3       | "office3"
+}
+
+table AdminPassword | setting: Str        | is_good: Bool {
+  first             | "a long password"   | true
+  second            | "a second password" | true
+  missing           | ""                  | false
+  too_short         | "x"                 | false
+  too_common        | "password"          | false
+}
+
+type Stop = sigterm | kill | power_loss
+data Restart { stop: Stop, name: AdminName, password: AdminPassword, changes_password: Bool }
+type Restarts = List<Restart> where it.size <= 6
+
+test "after any restarts, only the newest admin has any way in" (restarts: Restarts) {
+  with_server(() => {
+    var present = access_as("admin", "a long password"), replaced = List<Access>()
+    expect post_permit(present.script, "OS-1").status() == 201
+    expect post_permit(present.script, "OS-2").status() == 201
+    expect revoke(present.script, "OS-2").status() == 200
+    permits = stored_rows("permits")
+
+    for index, restart in restarts {
+      match restart.stop {
+        :sigterm => send_sigterm()
+        :kill => kill()
+        :power_loss => power_loss()
+      }
+
+      start_as(restart.name.setting, restart.password.setting)
+      name = restart.name.setting.lower_ascii()
+      is_new = name != "" and name != present.name and replaced.all(earlier => earlier.name != name)
+      if is_new and restart.password.is_good {
+        replaced.push(present)
+        present = access_as(name, restart.password.setting)
+      }
+
+      for earlier in replaced { expect earlier.statuses() == none_works }
+      expect present.statuses() == all_work
+      listed = present.session.get("/keys")
+      expect listed.int_at("keys.size") == 1 and listed.text_at("keys.0.id") == present.key_id
+      expect stored_rows("permits") == permits
+
+      if restart.changes_password {
+        chosen = "chosen password {index}"
+        form = json.object().put("password", present.password).put("new_password", chosen)
+        present.session =
+          present.session.with_login(present.session.post("/password", form.finish()))
+        present.password = chosen
+      }
+    }
+  })
+}
+
+test "whatever fails, the admins are replaced whole or not at all, and another try finishes it" {
+  with_server(() => {
+    stolen = access_as("admin", "a long password")
+    expect post_permit(stolen.script, "OS-1").status() == 201
+    permits = stored_rows("permits")
+
+    // The second start has no name, so it shows what the first one left.
+    simulate(() => {
+      start_as("office2", "a second password")
+      start_as("", "")
+    })
+
+    is_replaced = log_in("office2", "a second password").status() == 200
+    expect stolen.statuses() == if is_replaced { none_works } else { all_work }
+    if scenarios.current_failure() is none { expect is_replaced }
+
+    start_as("office2", "a second password")
+    power_loss()
+    start_as("", "")
+    expect stolen.statuses() == none_works
+    expect access_as("office2", "a second password").statuses() == all_work
+    expect stored_rows("permits") == permits
+  })
+}
+
+test "an intruder who keeps calling during the restart gets nothing from the new server" {
+  with_server(() => {
+    stolen = access_as("admin", "a long password")
+    expect post_permit(stolen.script, "OS-1").status() == 201
+    kill()
+    simulate(only: [], () => {
+      _ = tasks.map_index(4, caller => {
+        if caller == 0 { return start_as("office2", "a second password") }
+        expect becomes_true(10s, () => {
+          reply = match caller {
+            1 => revoke(stolen.session, "OS-1")
+            2 => revoke(stolen.script, "OS-1")
+            else => log_in()
+          }
+
+          :status(status) = reply.end else return false
+          expect status == 401
+          true
+        })
+      })
+    })
+
+    expect words_on(page_of("OS-1")).starts_with("IN FORCE")
   })
 }
 
