@@ -1,7 +1,8 @@
 # Notes
 
 ## Open questions
-- **How should the office lock out an admin?** SPEC.md says nothing of accounts, and today it can't. Starting with a new `ADMIN_NAME` adds a second admin, but the first can still make keys and revoke permits, and a new `ADMIN_PASSWORD` is ignored. So someone who steals the password and changes it keeps access for good. A route could let one admin remove another, or a new `ADMIN_NAME` could replace the old one.
+- **Should a new admin be refused a password that an earlier one had?** It's accepted. The earlier accounts stay shut, but whoever knows that password and guesses the new name can log in as the new admin. The server keeps no past passwords to compare it with, and refusing it would leave the intruder in. README.md tells the office to choose a new one.
+- **Should the server refuse to start if the disk won't save a replacement?** It logs a warning and serves with the earlier admins, since a start that adds no admin locks nobody out, and officers need their pages. An intruder keeps their access until a start succeeds.
 - **Should a bridge's name be refused if it can't be read?** A name may have control, invisible or right-to-left marks, or nothing else, so it can look blank or reversed on the page. It's accepted, since only the office posts names, and refusing one would leave an issued permit with no page.
 
 ## Rules that must always hold
@@ -13,6 +14,9 @@
 6. Only the permitting office can post or revoke a permit, or download the sheet.
 7. The page shows each bridge in order under its own speed, lanes and escorts, and the sheet agrees with it.
 8. No key or session token is written to the log, even if a caller puts one in a path.
+9. Once an admin has been replaced, no earlier password, session or key works again, whatever the server is later started with.
+10. A start that adds no admin locks nobody out.
+11. A replacement happens whole or not at all, before any request is served, and changes no permit.
 
 ## Other rules
 - Bridges match only when their speed, lanes and escorts are all the same.
@@ -31,5 +35,7 @@
 - The NOT FOUND page never repeats what was typed.
 - The page and the sheet list a stretch's lanes in the order of their numbers.
 - The sheet shows the permits as they were when its download began. It has a row for each stretch, by permit number and then along the route. A cell that a spreadsheet would run, or read as another number, a date or a time, starts with a '. Only English names of months are looked for, as in MAR-12.
-- A key belongs to the office, and works until an admin revokes it, even after a change of password.
-- The log names each permit or key that's revoked, and who revoked it.
+- A key belongs to the office, and works until an admin revokes it or the admins are replaced, even after a change of password.
+- An `ADMIN_NAME` isn't new if it differs from an earlier one only in the case of A to Z, or in spaces around it.
+- Data that already has several admins keeps them until the next new `ADMIN_NAME`.
+- The log names each permit or key that's revoked, each admin that's replaced, and who did it.

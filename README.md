@@ -7,7 +7,7 @@ An HTTP service for oversize-load permits. The permitting office posts each perm
     stet build
     ADMIN_NAME=admin ADMIN_PASSWORD='a long password' tmp/main
 
-That adds the admin on the first start, listens on 127.0.0.1:8080 and saves in data/. `HOST`, `PORT` and `DATA` change those, and `HOSTS` lists the names that it answers to. A later start doesn't reset the password, and nothing removes an admin (see NOTES.md).
+That adds the admin on the first start, listens on 127.0.0.1:8080 and saves in data/. `HOST`, `PORT` and `DATA` change those, and `HOSTS` lists the names that it answers to. A later start doesn't reset the password, but one with a new `ADMIN_NAME` replaces the admin and ends every key (see below).
 
 Log in, and use the `token` that comes back to make a key for the office's scripts:
 
@@ -40,6 +40,21 @@ Permits are kept for good, on disk and in memory. 10,000 permits of 100 bridges 
 The sheet is sent as it's written, so it can be larger than memory. A script should check that the download finished, as curl's exit code does, since a server that stops cuts it short.
 
 Pages need no sign-in, so put a proxy that buffers replies in front of a public server. Without one, a few hundred stalled requests for a very long route can make other pages of over 64 KB get 503.
+
+## If a password is stolen or forgotten
+**This ends every one of the office's keys,** since any of them could be an intruder's. Its scripts get 401 until they're given new ones.
+
+1. Stop the server, and start it with a name that it has never had, and a password that has never been used:
+
+       ADMIN_NAME=office2 ADMIN_PASSWORD='a new long password' tmp/main
+
+2. Log in with those. If that works, the new admin is the only one, and every earlier password, session and key gets 401. The log names each admin and key that was ended.
+3. Make new keys for the office's scripts.
+4. No permit has changed, so check the log and the sheet for what an intruder did. Revoke any permit that they posted, and post any that they revoked again under a new number.
+
+If the name isn't new, the password is missing or refused (as one is that's under 8 characters, or very common), or the disk fails, **nobody is locked out.** The server still starts, so don't skip step 2. Mend the cause and start it again.
+
+A backup from before the replacement has the earlier admins and keys, so after restoring one, start with the new name and password again.
 
 ## What's proved
 The proofs are about calls that return, and trust Stet's libraries for the store, HTTP, HTML and CSV.
@@ -78,8 +93,10 @@ The proofs stop at the edges of a request. Generated routes, and generated runs 
 - How times are written, including "Checked at", and the rest of a revoked or expired page's words.
 - That a page's head has no stray words, that NOT FOUND doesn't repeat what was typed, and that a name which a spreadsheet would run, or take for a date, is marked as text.
 - That forged credentials and revoked keys are refused, and that only an admin can manage keys.
-- That revocations are logged, and that a key or a token in a path isn't.
+- That a new `ADMIN_NAME` ends every earlier password, session and key for good, whole or not at all under crashes and disk faults, and that no other start ends any. Generated runs of restarts check this too.
+- That data from an earlier release, with two admins, opens in the built server and keeps both until they're replaced.
+- That revocations and replaced admins are logged, and that a key or a token in a path isn't.
 - That an acknowledged permit or revocation survives crashes and disk faults, and that requests at the same time don't clash.
-- That the largest permit works in the built server, and that one that's full of 100-bridge permits still gives pages and the sheet, and takes revocations.
+- That the largest permit works in the built server, and that one that's full of 100-bridge permits still gives pages and the sheet, and takes revocations and a new admin.
 
 Nothing checks how a browser draws a page, or how a real spreadsheet opens the sheet.

@@ -5,6 +5,7 @@ import server/account
 import server/api_keys
 import server/http { Anyone, NoLimit, Request, Response, SignedIn }
 import server/members
+import server/saved_state { Draft, Tx }
 import server/verbs { Verbs }
 import ./state { database }
 
@@ -14,6 +15,33 @@ const office_team = "office"
 
 // The routes under these options accept the office's keys as well as an admin's session.
 pub const admin_or_key = http.Options { caller_kinds: ["_", "team_key"] }
+
+// If ADMIN_NAME is new to this data, that admin takes the place of all the others, in one change.
+// server/members remembers every name that it has added, so a replaced one never comes back.
+pub fn set_up_admin() {
+  members.add_admin_from_env_with(
+    "ADMIN_NAME",
+    "ADMIN_PASSWORD",
+    database,
+    (Draft { tx, .. }, admin) => { end_earlier_access(edit tx, admin) },
+  )
+}
+
+fn end_earlier_access(edit tx: Tx, admin: members.NewMember) {
+  tx.allow_when_full()
+  for earlier in tx.members.list().items {
+    if earlier.id == admin.id { continue }
+
+    // Whoever sets the server's environment outranks every admin.
+    members.remove_account(edit tx, earlier.id, members.allowed_by_app(), database)
+    tx.log_after_commit(
+      "admin {earlier.name} ({earlier.id}) was replaced by {admin.name} ({admin.id})"
+    )
+  }
+
+  // Any of the keys may be an intruder's.
+  for key in api_keys.list(tx.members, :team(office_team)) { end_key(edit tx, key.id, admin.id) }
+}
 
 pub fn add_routes(edit router: http.Router<Text>) {
   claim before http.Router.adds(_, route, _) {
@@ -74,8 +102,12 @@ fn list_keys(_: SignedIn<Text>) -> KeyList {
 fn revoke_key(caller: SignedIn<Text>, request: Request, id: Str) -> Response {
   database.write(request, caller, (_, tx) => {
     tx.allow_when_full()
-    api_keys.revoke(edit tx, :team(office_team), id)
-    tx.log_after_commit("key {id} was revoked by {caller.id}")
+    end_key(edit tx, id, caller.id)
     http.empty(204)
   })
+}
+
+fn end_key(edit tx: Tx, id: Str, admin_id: Str) {
+  api_keys.revoke(edit tx, :team(office_team), id)
+  tx.log_after_commit("key {id} was revoked by {admin_id}")
 }

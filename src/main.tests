@@ -607,15 +607,22 @@ test "whatever fails, the admins are replaced whole or not at all, and another t
     expect post_permit(stolen.script, "OS-1").status() == 201
     permits = stored_rows("permits")
 
-    // The second start has no name, so it shows what the first one left.
+    kill()
+    since = checkpoint()
     simulate(() => {
       start_as("office2", "a second password")
+
+      // If the disk refuses the change, the server goes on as it was, and has to say so.
+      if stolen.script.get("/stretches.csv").end is :status(200) {
+        expect since.was_logged("WARNING: the admin can't be added")
+      }
+
+      // This has no name, so it shows what the first start left.
       start_as("", "")
     })
 
     is_replaced = log_in("office2", "a second password").status() == 200
     expect stolen.statuses() == if is_replaced { none_works } else { all_work }
-    if scenarios.current_failure() is none { expect is_replaced }
 
     start_as("office2", "a second password")
     power_loss()

@@ -11,10 +11,10 @@ data Session is Json { token: Text }
 data Key is Json { key: Text }
 
 // Starts the server, and waits until it says that it's ready.
-pub fn start(memory_limit: Setting? = none) -> exec.Child {
+pub fn start(memory_limit: Setting? = none, admin: Setting = "admin") -> exec.Child {
   program = settings.program("PROGRAM") else panic("PROGRAM isn't set")
   var variables: List<exec.EnvVar> = [
-    exec.EnvVar { name: "ADMIN_NAME", value: "admin" },
+    exec.EnvVar { name: "ADMIN_NAME", value: admin },
     exec.EnvVar { name: "ADMIN_PASSWORD", value: password },
   ]
 
@@ -35,12 +35,39 @@ fn address() -> Url { settings.url("URL") else panic("URL isn't set") }
 
 pub fn officer() -> web.Client { web.Client { site: web.site(address()) } }
 
-// A client with a new key.
-pub fn office() -> web.Client {
+pub fn with_token(token: Str) -> web.Client {
   var client = officer()
-  login = json.object().put("name", "admin").put("password", password).finish()
-  client.auth = web.bearer_from_secret(client.post_json<Session>("/login", login).token, address())
-  new_key = json.object().put("label", "issuing").put("password", password).finish()
-  client.auth = web.bearer_from_secret(client.post_json<Key>("/keys", new_key).key, address())
+  client.auth = web.bearer_from_secret(token, address())
   client
+}
+
+fn login_for(admin: Str) -> Text {
+  json.object().put("name", admin).put("password", password).finish()
+}
+
+pub fn can_log_in(admin: Str) -> Bool {
+  request = web.Request { method: "POST", body: :bytes("application/json", login_for(admin)) }
+  is_let_in(officer().send("/login", request))
+}
+
+pub fn session(admin: Str) -> web.Client {
+  with_token(officer().post_json<Session>("/login", login_for(admin)).token)
+}
+
+// A client with a new key.
+pub fn office(admin: Str = "admin") -> web.Client {
+  new_key = json.object().put("label", "issuing").put("password", password).finish()
+  with_token(session(admin).post_json<Key>("/keys", new_key).key)
+}
+
+pub fn has_access(client: web.Client) -> Bool {
+  is_let_in(client.send("/stretches.csv", web.Request {}))
+}
+
+fn is_let_in(reply: web.SendResult) -> Bool {
+  match reply.status() {
+    some(200) => true
+    some(401) => false
+    else => panic("a credential got neither 200 nor 401")
+  }
 }

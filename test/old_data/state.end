@@ -1,0 +1,3 @@
+
+134677028 4241 5 3 3942
+
