@@ -738,14 +738,17 @@ test "a spreadsheet won't take a permit's number or a bridge's name for a date" 
   })
 }
 
+// No two neighbors match, so each bridge has a stretch and a row of its own.
+fn route_named(names: [Text]) -> List<model.PostedBridge> {
+  List.filled_by(names.size, i => {
+    model.PostedBridge { name: names[i], speed_mph: 20 + i % 2, lanes: [1], escorts: 0 }
+  })
+}
+
 // The cell that the sheet has for each of these bridges' names.
 fn cells_for(names: [Text]) -> List<Text> {
   office = admin()
-  route = List.filled_by(names.size, i => {
-    model.PostedBridge { name: names[i], speed_mph: 20 + i % 2, lanes: [1], escorts: 0 }
-  })
-
-  expect post_permit(office, "OS-1", json.encode(route)).status() == 201
+  expect post_permit(office, "OS-1", json.encode(route_named(names))).status() == 201
   csv.rows(office.get("/stretches.csv").body, ',')[1..].map(row => copy row[3])
 }
 
@@ -778,6 +781,36 @@ test "an ordinary name isn't marked" {
       "12",
     ]
     expect cells_for(names) == names
+  })
+}
+
+test "a name that can't be read is refused, and the reply says which it is" {
+  with_server(() => {
+    office = admin()
+    for name in [
+      "\u{200b}",
+      " \u{3164} ",
+      "Mill \u{202e}08-I",
+      "\u{2067}Mill",
+      "A\u{0}B",
+      "A\u{9f}B",
+    ] {
+      refused = post_permit(office, "OS-2", json.encode(route_named(["Elm St", name])))
+      expect refused.status() == 400 and refused.text_at("field") == "route[1].name"
+      expect words_on(page_of("OS-2")).starts_with("NOT FOUND")
+    }
+  })
+}
+
+test "a name that can be read is shown as it was posted, in any script" {
+  with_server(() => {
+    office = admin()
+    route = route_named(["Mill\u{200b} Creek", "\u{200e}Mill", "A\tB\nC", "Río 橋", "גשר הירדן"])
+    expect post_permit(office, "OS-2", json.encode(route)).status() == 201
+    shown = model.stretches_on(page_of("OS-2").body)
+    model.expect_route(shown, route)
+    expect model.rows_in(office.get("/stretches.csv").body)
+      == model.rows_matching(shown, "OS-2", "2027-03-05T17:00:00Z")
   })
 }
 

@@ -1,11 +1,36 @@
 // Starts the built server on old_data/, which was saved by the program at commit 1b596a1. That
-// program added an admin for each new ADMIN_NAME, so the data has both admin and office2.
+// program added an admin for each new ADMIN_NAME, so the data has both admin and office2. It
+// also took names that can't be read, and OS-1 has three.
+import csv
 import exec
 import io
+import web
 import ./support/built
 
 const old_data = embed "old_data/"
 const old_key = "key_71bb2a73f9ca7f9dc547979c303b51a3"
+
+fn old_page() -> Text { copy built.officer().get("/permits/OS-1").text() }
+
+fn check_old_permit(office: web.Client) {
+  page = old_page()
+  for part in [
+    "<h1>IN FORCE</h1>",
+    "<h2>Stretch 1 of 2: \u{200b} to Mill \u{202e}08-I</h2>",
+    "<ul><li>\u{200b}</li><li>Mill \u{202e}08-I</li></ul>",
+    "<h2>Stretch 2 of 2: A\u{0}B</h2>",
+  ] {
+    if not page.contains(part) { panic("the old permit's page has changed") }
+  }
+
+  rows = csv.rows(office.get("/stretches.csv").text(), ',').map(row => row.join("|"))
+  if rows[1..] != [
+    "OS-1|9999-12-31T23:59:59Z|1|\u{200b}|Mill \u{202e}08-I|2|45|1|0",
+    "OS-1|9999-12-31T23:59:59Z|2|A\u{0}B|A\u{0}B|1|10|1|0",
+  ] {
+    panic("the old permit's rows have changed")
+  }
+}
 
 fn main() {
   io.make_folders("data")
@@ -17,6 +42,8 @@ fn main() {
     panic("an admin or the key was locked out")
   }
 
+  check_old_permit(built.with_token(old_key))
+
   _ = exec.stop(server, :kill, 0s)
   server = built.start(admin: "office3")
   if built.can_log_in("admin")
@@ -25,6 +52,11 @@ fn main() {
     panic("an earlier admin or key still works")
   }
 
-  if not built.has_access(built.office("office3")) { panic("the new admin has no access") }
+  office = built.office("office3")
+  check_old_permit(office)
+  _ = office.post("/permits/OS-1/revoke", :empty)
+  _ = exec.stop(server, :kill, 0s)
+  server = built.start(admin: "office3")
+  if not old_page().contains("<h1>REVOKED</h1>") { panic("the old permit wasn't revoked") }
   if exec.stop(server, :term, 10s) is not :exited(0) { panic("the server didn't stop cleanly") }
 }
