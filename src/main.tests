@@ -814,6 +814,26 @@ test "a name that can be read is shown as it was posted, in any script" {
   })
 }
 
+type NameRecipes = List<model.NameRecipe> where it.size <= 4
+
+test "any route is saved as posted if all its names can be read, and else not at all" (
+  recipes: NameRecipes,
+) {
+  with_server(() => {
+    office = admin()
+    names = recipes.map(recipe => model.name_from(recipe))
+    reply = post_permit(office, "OS-1", json.encode(route_named(names)))
+    if names.find_where(name => not model.can_be_read(name)) is some(first) {
+      expect reply.status() == 400 and reply.text_at("field") == "route[{first}].name"
+      expect stored_rows("permits").is_empty()
+    } else {
+      expect reply.status() == 201
+      rows = csv.rows(office.get("/stretches.csv").body, ',')
+      expect rows[1..].map(row => copy csv.unescape_formula(row[3])) == names
+    }
+  })
+}
+
 type RouteRecipes = List<model.RouteRecipe> where it.size <= 8
 
 test "any route reads back from its page, and the sheet agrees" (recipes: RouteRecipes) {

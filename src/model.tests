@@ -127,3 +127,47 @@ pub fn rows_matching(shown: [ShownStretch], number: Str, expires_at: Str) -> Lis
 pub fn rows_in(sheet: Str) -> List<Text> {
   csv.rows(sheet, ',')[1..].map(row => row.map(cell => csv.unescape_formula(cell)).join("|"))
 }
+
+// Unicode's White_Space, and then its Default_Ignorable_Code_Point.
+fn is_blank(c: Char) -> Bool {
+  Int(c) is 0x9..=0xd | 0x20 | 0x85 | 0xa0 | 0x1680 | 0x2000..=0x200a | 0x2028 | 0x2029 | 0x202f
+      | 0x205f | 0x3000
+    or Int(c) is 0xad | 0x34f | 0x61c | 0x115f | 0x1160 | 0x17b4 | 0x17b5 | 0x180b..=0x180f
+    or Int(c) is 0x200b..=0x200f | 0x202a..=0x202e | 0x2060..=0x206f | 0x3164 | 0xfe00..=0xfe0f
+    or Int(c) is 0xfeff | 0xffa0 | 0xfff0..=0xfff8 | 0x1bca0..=0x1bca3 | 0x1d173..=0x1d17a
+    or Int(c) is 0xe0000..=0xe0fff
+}
+
+pub fn can_be_read(name: Str) -> Bool {
+  var shows_something = false
+  for c in name.chars {
+    code = Int(c)
+    is_control = code <= 0x1f or 0x7f <= code <= 0x9f
+    if is_control and not "\t\n\r".contains("{c}") { return false }
+    if 0x202a <= code <= 0x202e or 0x2066 <= code <= 0x2069 { return false }
+    if not is_blank(c) { shows_something = true }
+  }
+
+  shows_something
+}
+
+// Names that were drawn a character at a time would seldom have more than one of these.
+table NamePart   | text: Str {
+  letter         | "A"
+  hebrew         | "ג"
+  astral         | "🌉"
+  space          | " "
+  no_break_space | "\u{a0}"
+  line_break     | "\r\n"
+  zero_width     | "\u{200b}"
+  right_to_left  | "\u{200f}"
+  filler         | "\u{3164}"
+  escape         | "\u{1b}"
+  next_line      | "\u{85}"
+  override       | "\u{202e}"
+  isolate_end    | "\u{2069}"
+}
+
+pub type NameRecipe = List<NamePart> where it.size <= 4
+
+pub fn name_from(recipe: NameRecipe) -> Text { recipe.map(part => part.text).join("") }
