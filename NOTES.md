@@ -3,7 +3,6 @@
 ## Open questions
 - **Should a new admin be refused a password that an earlier one had?** It's accepted. The earlier accounts stay shut, but whoever knows that password and guesses the new name can log in as the new admin. The server keeps no past passwords to compare it with, and refusing it would leave the intruder in. README.md tells the office to choose a new one.
 - **Should the server refuse to start if the disk won't save a replacement?** It logs a warning and serves with the earlier admins, since a start that adds no admin locks nobody out, and officers need their pages. An intruder keeps their access until a start succeeds.
-- **Should a bridge's name be refused if it can't be read?** A name may have control, invisible or right-to-left marks, or nothing else, so it can look blank or reversed on the page. It's accepted, since only the office posts names, and refusing one would leave an issued permit with no page.
 
 ## Rules that must always hold
 1. Every bridge on the route is in exactly one stretch, and the stretches keep the route's order.
@@ -17,6 +16,7 @@
 9. Once an admin has been replaced, no earlier password, session or key works again, whatever the server is later started with.
 10. A start that adds no admin locks nobody out.
 11. A replacement happens whole or not at all, before any request is served, and changes no permit.
+12. Every permit that was ever accepted keeps its page, even if it would be refused today.
 
 ## Other rules
 - Bridges match only when their speed, lanes and escorts are all the same.
@@ -26,6 +26,7 @@
 - A permit's number is 1 to 40 capital letters, digits or hyphens. An officer may type it in either case, or paste it with typeset hyphens, or with spaces or invisible marks around it.
 - A number is used once. Posting it again gets 409, even after a revocation or an expiry, unless the request repeats an `idempotency-key` within a day.
 - A route has at most 5,000 bridges. Each has a name of up to 200 characters, a speed of 1 to 200 mph, at least one lane from 1 to 32, and 0 to 100 escorts. A missing or unknown field gets 400, so no condition is silently dropped.
+- A post gets 400, which says which bridge it is, if a name has nothing but spaces and invisible marks (Unicode's default-ignorable characters), has a control character other than a tab, a line feed or a carriage return, or has a mark that forces the text's direction (U+202A to U+202E, or U+2066 to U+2069). Other names are stored as posted, in any script.
 - The order of a bridge's lanes makes no difference, and a lane that's listed twice gets 400.
 - A bridge that's listed twice is crossed twice, and is shown twice.
 - A route may have no bridges. Its page says so, and it has no rows in the sheet.

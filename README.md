@@ -25,7 +25,7 @@ With that `key`, post a permit, read its page, download the sheet and revoke the
     curl 127.0.0.1:8080/stretches.csv -H "Authorization: Bearer $KEY"
     curl -X POST 127.0.0.1:8080/permits/OS-1042/revoke -H "Authorization: Bearer $KEY"
 
-`lanes` lists the allowed lanes, and lane 1 is the rightmost in the direction of travel.
+`lanes` lists the allowed lanes, and lane 1 is the rightmost in the direction of travel. A bridge's name that can't be read gets 400 (NOTES.md says which those are).
 
 | Who | Routes |
 |-|-|
@@ -83,18 +83,19 @@ The proofs are about calls that return, and trust Stet's libraries for the store
 - The routes that post, revoke and download, and the account routes other than logging in, all require a credential. The compiler keeps other modules from posting, revoking or building the sheet.
 
 ## What's checked at run time
-- A posted permit's limits, such as a speed of 1 to 200, are checked as it's read.
+- A posted permit's limits, such as a speed of 1 to 200, and that its names can be read, are checked as it's read. The function that saves a permit takes only such names.
 - A write that changes a permit is refused unless it's made for a signed-in admin or a key.
 
 ## What's only tested
 The proofs stop at the edges of a request. Generated routes, and generated runs of posts, revocations, waits and power failures, go through the whole server, and every page and the sheet are compared with a plain model. Those and the example tests cover:
 - Reading a posted permit, each limit from both sides, and that a valid post or revocation is accepted and saved.
+- Which names count as readable. Every Unicode character is tried, alone and inside a name, against a separate list.
 - That a request gets the page of the permit that it names, or the whole sheet, as of the current time, and that a page isn't cached.
 - How times are written, including "Checked at", and the rest of a revoked or expired page's words.
 - That a page's head has no stray words, that NOT FOUND doesn't repeat what was typed, and that a name which a spreadsheet would run, or take for a date, is marked as text.
 - That forged credentials and revoked keys are refused, and that only an admin can manage keys.
 - That a new `ADMIN_NAME` ends every earlier password, session and key for good, whole or not at all under crashes and disk faults, and that no other start ends any. Generated runs of restarts check this too.
-- That data from an earlier release, with two admins, opens in the built server and keeps both until they're replaced.
+- That data from an earlier release opens in the built server. Its two admins work until they're replaced, and its permit with unreadable names shows as it did and can be revoked.
 - That revocations and replaced admins are logged, and that a key or a token in a path isn't.
 - That an acknowledged permit or revocation survives crashes and disk faults, and that requests at the same time don't clash.
 - That the largest permit works in the built server, and that one that's full of 100-bridge permits still gives pages and the sheet, and takes revocations and a new admin.

@@ -6,7 +6,7 @@ import server/http { Created, Reply, Request, Response, SignedIn }
 import server/sheets
 import server/verbs { Verbs }
 import ./accounts
-import ./bridges { Route }
+import ./bridges { NewRoute }
 import ./permits { PermitNumber }
 import ./sheet { Sheet }
 import ./state { State, database }
@@ -29,7 +29,7 @@ pub fn add_routes(edit router: http.Router<Text>) {
   })
 }
 
-data NewPermit is Json { number: PermitNumber, expires_at: Moment, route: Route }
+data NewPermit is Json { number: PermitNumber, expires_at: Moment, route: NewRoute }
 data Posted is Json { number: Text, page: Text }
 
 fn post(caller: SignedIn<Text>, request: Request, new: NewPermit) -> Response {

@@ -14,7 +14,7 @@ pub type PermitNumber = Text
 // hyphens and invisible marks.
 pub fn as_printed(typed: Str) -> Text {
   var number = ""
-  for c in unicode.trim_where(typed, c => c.is_space() or unicode.is_default_ignorable(c)).chars {
+  for c in unicode.trim_where(typed, c => bridges.is_blank(c)).chars {
     number.push_char(if c is '\u{2010}'..='\u{2013}' | '\u{2212}' { '-' } else { c })
   }
 

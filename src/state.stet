@@ -3,7 +3,7 @@
 import error
 import server/saved_state { Tx }
 import server/store
-import ./bridges { Route }
+import ./bridges { NewRoute }
 import ./permits { Permit, PermitNumber }
 
 // Other modules can only change a permit by `post` and `revoke`.
@@ -40,12 +40,12 @@ pub State is saved_state.Stored {
   }
 }
 
-pub fn State.post(edit self, number: PermitNumber, route: Route, expires_at: Moment) {
+pub fn State.post(edit self, number: PermitNumber, route: NewRoute, expires_at: Moment) {
   claim fails == ((old @permits).row(number) is not none)
   claim if fails { identical(self, old self) }
   claim if succeeds {
     @permits.row(number) is some(saved)
-      and identical(saved, Permit { route, expires_at, revoked_at: none })
+      and identical(saved, Permit { route: bridges.to_route(route), expires_at, revoked_at: none })
   }
 
   claim every other: Text {
@@ -56,7 +56,7 @@ pub fn State.post(edit self, number: PermitNumber, route: Route, expires_at: Mom
     fail error.conflict("A permit already has this number.", code: "number_taken")
   }
 
-  @permits.insert(number, Permit { route, expires_at })
+  @permits.insert(number, Permit { route: bridges.to_route(route), expires_at })
 }
 
 // Returns when the permit was first revoked. Revoking it again changes nothing, so a script can
