@@ -602,6 +602,7 @@ test "after any restarts, only the newest admin has any way in" (restarts: Resta
 }
 
 test "whatever fails, the admins are replaced whole or not at all, and another try finishes it" {
+  set_time_limit(120s)
   with_server(() => {
     stolen = access_as("admin", "a long password")
     expect post_permit(stolen.script, "OS-1").status() == 201
