@@ -44,15 +44,15 @@ Pages need no sign-in, so put a proxy that buffers replies in front of a public 
 ## If a password is stolen or forgotten
 **This ends every one of the office's keys,** since any of them could be an intruder's. Its scripts get 401 until they're given new ones.
 
-1. Stop the server, and start it with a name that it has never had, and a password that has never been used:
+1. Stop the server, and start it with a name that it has never had, and a password that has never been used. A name that an earlier release added as a second admin isn't new.
 
-       ADMIN_NAME=office2 ADMIN_PASSWORD='a new long password' tmp/main
+       ADMIN_NAME=office3 ADMIN_PASSWORD='a new long password' tmp/main
 
-2. Log in with those. If that works, the new admin is the only one, and every earlier password, session and key gets 401. The log names each admin and key that was ended.
+2. Check that the log says each earlier admin `was replaced by` the new one, and log in. The new admin is now the only one, and every earlier password, session and key gets 401. The log names each key that was ended too.
 3. Make new keys for the office's scripts.
 4. No permit has changed, so check the log and the sheet for what an intruder did. Revoke any permit that they posted, and post any that they revoked again under a new number.
 
-If the name isn't new, the password is missing or refused (as one is that's under 8 characters, or very common), or the disk fails, **nobody is locked out.** The server still starts, so don't skip step 2. Mend the cause and start it again.
+If the name isn't new, the password is missing or refused (as one is that's under 8 characters, or very common), or the disk fails, **nobody is locked out.** The server may well start anyway, so don't skip step 2. Mend the cause and start it again.
 
 A backup from before the replacement has the earlier admins and keys, so after restoring one, start with the new name and password again.
 
