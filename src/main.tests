@@ -1040,6 +1040,69 @@ test "whatever looks like a permit's number finds that permit, and nothing else 
   })
 }
 
+const mill = `{"name":"Mill","road":"I-80","milepost":10,"speed_mph":45,"lanes":[1,2],"escorts":0}`
+
+// `fields` is more of the bridge's JSON, with a comma after each field.
+fn bridge_with(fields: Str) -> Text {
+  "\{{fields}\"name\":\"Elm\",\"speed_mph\":45,\"lanes\":[1],\"escorts\":0}"
+}
+
+fn bridge_at(road: Str, milepost: Str) -> Text {
+  bridge_with("\"road\":{json.quote(road)},\"milepost\":{milepost},")
+}
+
+test "a road or a milepost that's missing or wrong is refused, and the reply says which it is" {
+  with_server(() => {
+    office = admin()
+    for (field, second) in [
+      ("road", bridge_with("")),
+      ("road", bridge_with(`"road":null,"milepost":null,`)),
+      ("road", bridge_with(`"milepost":12,`)),
+      ("milepost", bridge_with(`"road":"I-80",`)),
+      ("road", bridge_at("", "12")),
+      ("road", bridge_at(" - ", "12")),
+      ("road", bridge_at("A".repeat(41), "12")),
+      ("road", bridge_at("I-\u{202e}08", "12")),
+      ("milepost", bridge_at("I-80", "-0.001")),
+      ("milepost", bridge_at("I-80", "10000")),
+      ("milepost", bridge_at("I-80", "1.2345")),
+      ("milepost", bridge_at("I-80", "1e400")),
+      ("milepost", bridge_at("I-80", `"12"`)),
+    ] {
+      refused = post_permit(office, "OS-10", "[{mill},{second}]")
+      expect refused.status() == 400 and refused.text_at("field") == "route[1].{field}"
+      expect words_on(page_of("OS-10")).starts_with("NOT FOUND")
+    }
+
+    for (number, second) in [
+      ("OS-10", bridge_at("I-80", "0")),
+      ("OS-11", bridge_at("I-80", "9999.999")),
+      ("OS-12", bridge_at("í".repeat(40), "1.2340")),
+    ] {
+      expect post_permit(office, number, "[{mill},{second}]").status() == 201
+    }
+  })
+}
+
+test "once any bridge has a road or a milepost, the first that's missing is named" {
+  with_server(() => {
+    office = admin()
+    for (field, route) in [
+      ("route[0].road", "[{bridge_with("")},{mill}]"),
+      ("route[0].road", "[{bridge_with(`"milepost":12,`)}]"),
+      ("route[0].milepost", "[{bridge_with(`"road":"I-80",`)}]"),
+      ("route[2].road", "[{mill},{mill},{bridge_with("")},{bridge_with("")}]"),
+    ] {
+      refused = post_permit(office, "OS-1", route)
+      expect refused.status() == 400 and refused.text_at("field") == field
+    }
+
+    expect stored_rows("permits").is_empty()
+    nulls = bridge_with(`"road":null,"milepost":null,`)
+    expect post_permit(office, "OS-1", "[{nulls}]").status() == 201
+  })
+}
+
 // There's only one office, so every "customer" here is the same one, and shares its permits.
 fn set_up_office(name: Str) -> Customer {
   office = admin()

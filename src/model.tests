@@ -151,6 +151,17 @@ pub fn can_be_read(name: Str) -> Bool {
   shows_something
 }
 
+// What's left of a road without the differences that don't count.
+pub fn bare_road(road: Str) -> Text {
+  var bare = ""
+  for c in road.chars {
+    if is_blank(c) or Int(c) is 0x2d | 0x2010..=0x2013 | 0x2212 { continue }
+    bare.push_char(c)
+  }
+
+  bare.upper_ascii()
+}
+
 // Names that were drawn a character at a time would seldom have more than one of these.
 table NamePart   | text: Str {
   letter         | "A"

@@ -6,7 +6,7 @@ import server/http { Created, Reply, Request, Response, SignedIn }
 import server/sheets
 import server/verbs { Verbs }
 import ./accounts
-import ./bridges { NewRoute }
+import ./bridges { PostedRoute }
 import ./permits { PermitNumber }
 import ./sheet { Sheet }
 import ./state { State, database }
@@ -15,7 +15,7 @@ pub fn add_routes(edit router: http.Router<Text>) {
   claim before http.Router.adds(_, route, _) { route.entry is :credential }
 
   router.with(accounts.admin_or_key, office => {
-    // These fit the longest route, even if every character of its names is escaped.
+    // These fit the longest route, even if every character of its names and roads is escaped.
     office.with(
       http.Options { max_body: 16 << 20, cpu: 5s },
       group => group.write("POST /permits", post),
@@ -29,12 +29,17 @@ pub fn add_routes(edit router: http.Router<Text>) {
   })
 }
 
-data NewPermit is Json { number: PermitNumber, expires_at: Moment, route: NewRoute }
+data NewPermit is Json { number: PermitNumber, expires_at: Moment, route: PostedRoute }
 data Posted is Json { number: Text, page: Text }
 
 fn post(caller: SignedIn<Text>, request: Request, new: NewPermit) -> Response {
   claim before State.post(_, number, route, expires_at) {
     number == new.number and identical(route, new.route) and expires_at == new.expires_at
+  }
+
+  if bridges.missing_field(new.route) is some(field) {
+    refusal = error.bad_request("is needed, unless no bridge has a road or a milepost")
+    fail error.with_field(refusal, "route{field}")
   }
 
   database.write(request, caller, (state, _) => {

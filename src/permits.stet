@@ -15,7 +15,7 @@ pub type PermitNumber = Text
 pub fn as_printed(typed: Str) -> Text {
   var number = ""
   for c in unicode.trim_where(typed, c => bridges.is_blank(c)).chars {
-    number.push_char(if c is '\u{2010}'..='\u{2013}' | '\u{2212}' { '-' } else { c })
+    number.push_char(if bridges.is_hyphen(c) { '-' } else { c })
   }
 
   number.upper_ascii()

@@ -1,6 +1,6 @@
 // These tests break each rule in `State.rules` on purpose. The routes never do, so nothing else
 // would notice if a rule were weakened or removed.
-import ./bridges { Bridge }
+import ./bridges { Bridge, Place }
 
 const issued = Permit {
   route: [Bridge { name: "Mill Creek", speed_mph: 30, lanes: Set.of([1]), escorts: 1 }],
@@ -26,6 +26,9 @@ test "a permit is never removed or altered" {
   expect not is_allowed(issued, none)
   expect not is_allowed(issued, Permit { ..issued, route: [] })
   expect not is_allowed(issued, Permit { ..issued, expires_at: issued.expires_at + 1h })
+
+  moved = Bridge { ..issued.route[0], place: Box.of(Place { road: "I-80", milepost: 10 }) }
+  expect not is_allowed(issued, Permit { ..issued, route: [moved] })
 }
 
 test "a revocation is final" {
