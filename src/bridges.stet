@@ -22,6 +22,8 @@ pub type Milepost = Miles where 0 <= it <= 9999.999
 
 pub fn read_milepost(number: Str) -> Milepost? { Milepost.of(try Miles.read(number)) }
 
+pub fn miles_text(miles: Miles) -> Text { miles.text().without_trailing_zeros() }
+
 pub data Place { road: Road, milepost: Milepost }
 
 // If a Bridge grew, a server that an earlier release had filled would have too little memory left

@@ -1103,6 +1103,52 @@ test "once any bridge has a road or a milepost, the first that's missing is name
   })
 }
 
+// It leaves I-80 for US-6, and comes back along I-80 the other way.
+const looping_route = `
+  [
+    {"name":"Mill","road":"I-80","milepost":10,"speed_mph":45,"lanes":[1,2],"escorts":0},
+    {"name":"Elm","road":"I-80","milepost":14.5,"speed_mph":45,"lanes":[1,2],"escorts":0},
+    {"name":"Green","road":"I-80","milepost":20.25,"speed_mph":10,"lanes":[2],"escorts":2},
+    {"name":"Oak","road":"US-6","milepost":88,"speed_mph":10,"lanes":[2],"escorts":2},
+    {"name":"Ash","road":"US-6","milepost":80.00,"speed_mph":30,"lanes":[1],"escorts":1},
+    {"name":"Green West","road":"i 80","milepost":20.25,"speed_mph":30,"lanes":[1],"escorts":1},
+    {"name":"Pine","road":"I-80","milepost":13,"speed_mph":45,"lanes":[1,2],"escorts":0}
+  ]
+  `
+
+// These are the conditions in that route, as a page gives them.
+const fast = "Speed limit | 45 mph | Allowed lanes | 1 or 2 | Escorts | 0"
+const slow = "Speed limit | 10 mph | Allowed lanes | 2 | Escorts | 2"
+const medium = "Speed limit | 30 mph | Allowed lanes | 1 | Escorts | 1"
+
+// The words between the header and the footer of OS-9's page, which has to be in force.
+fn main_words(page: Reply) -> Text {
+  expect page.header("cache-control").contains("no-store")
+  words = words_on(page)
+  after_header = words.strip_prefix(
+    "IN FORCE | Permit OS-9 is in force until 2027-03-05 17:00 UTC. | "
+  ) else panic("the page doesn't start with IN FORCE")
+  after_header.cut_text(" | Lane 1 is the rightmost").0
+}
+
+test "the page gives each bridge's road and milepost, and a stretch may change roads" {
+  with_server(() => {
+    expect post_permit(admin(), "OS-9", looping_route).status() == 201
+    kill()
+    start([])
+    expect main_words(page_of("OS-9"))
+      == [
+        "Stretch 1 of 4: Mill to Elm | {fast}",
+        "Mill (I-80, milepost 10) | Elm (I-80, milepost 14.5)",
+        "Stretch 2 of 4: Green to Oak | {slow}",
+        "Green (I-80, milepost 20.25) | Oak (US-6, milepost 88)",
+        "Stretch 3 of 4: Ash to Green West | {medium}",
+        "Ash (US-6, milepost 80) | Green West (i 80, milepost 20.25)",
+        "Stretch 4 of 4: Pine (I-80, milepost 13) | {fast}",
+      ].join(" | ")
+  })
+}
+
 // There's only one office, so every "customer" here is the same one, and shares its permits.
 fn set_up_office(name: Str) -> Customer {
   office = admin()

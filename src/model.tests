@@ -3,7 +3,15 @@
 import csv
 import json { Json }
 
-pub data PostedBridge { name: Text, speed_mph: Int, lanes: List<Int>, escorts: Int }
+pub data PostedBridge {
+  name: Text,
+  speed_mph: Int,
+  lanes: List<Int>,
+  escorts: Int,
+  road: Text? = none,
+  milepost: json.Number? = none,  // with no trailing zeros
+}
+
 pub PostedBridge is Json
 
 type Speed = Int where 1 <= it <= 200
@@ -22,12 +30,37 @@ table Naming | prefix: Str {
   repeated   | ""
 }
 
-pub type RouteRecipe = List<(Difference, Naming)> where it.size <= 30
+// There are few roads and mileposts, so that a route often comes back to one.
+pub table Road | spelling: Str {
+  interstate   | "I-80"
+  spaced       | "i 80"
+  typeset      | "I\u{2011}80"
+  shorter      | "I-8"
+  markup       | "=\"Río\" </b>&amp;"
+}
+
+pub table Milepost | text: Str {
+  zero             | "0"
+  least            | "0.001"
+  nine             | "9"
+  ten              | "10"
+  past_ten         | "10.05"
+  eleven           | "11"
+  most             | "9999.999"
+}
+
+type Steps = List<(Difference, Naming, Road, Milepost)> where it.size <= 30
+pub data RouteRecipe { steps: Steps, has_roads: Bool }
 
 pub fn route_from(recipe: RouteRecipe) -> List<PostedBridge> {
   var route = List<PostedBridge>()
   var bridge = PostedBridge { name: "Creek", speed_mph: 45, lanes: [10, 2], escorts: 1 }
-  for index, (difference, naming) in recipe {
+  for index, (difference, naming, road, milepost) in recipe.steps {
+    if recipe.has_roads {
+      bridge.road = road.spelling
+      bridge.milepost = json.Number.of(milepost.text)
+    }
+
     if naming is not :repeated { bridge.name = "{naming.prefix}{index}" }
     match difference {
       :same => {}
@@ -47,7 +80,19 @@ pub fn route_from(recipe: RouteRecipe) -> List<PostedBridge> {
 }
 
 data ShownConditions { speed_mph: Text, lanes: Text, escorts: Text }
-pub data ShownStretch { conditions: ShownConditions, bridges: List<Text> }
+data ShownBridge { name: Text, road: Text = "", milepost: Text = "" }
+pub data ShownStretch { conditions: ShownConditions, bridges: List<ShownBridge> }
+
+fn PostedBridge.shown(self) -> ShownBridge {
+  ShownBridge { name: @name, road: @road else "", milepost: @milepost?.source else "" }
+}
+
+// Reads "Mill", or "Mill (I-80, milepost 10)".
+fn bridge_labeled(label: Str) -> ShownBridge {
+  (start, some(end)) = label.cut_last_text(", milepost ") else return ShownBridge { name: label }
+  (name, some(road)) = start.cut_last_text(" (") else panic("a milepost has no road")
+  ShownBridge { name, road, milepost: end.strip_suffix(")") else panic("a place isn't closed") }
+}
 
 // The texts between the tags of some HTML, as a browser shows them.
 pub fn texts_in(html: Str) -> List<Text> {
@@ -79,11 +124,11 @@ pub fn stretches_on(page: Str) -> List<ShownStretch> {
       else panic("a stretch is misnumbered")
 
     // A bridge that's alone in its stretch is only named in the heading.
-    var bridges: List<Text> = copy texts[7..]
+    var bridges = texts[7..].map(label => bridge_labeled(label))
     if bridges.is_empty() {
-      bridges.push(extent)
+      bridges.push(bridge_labeled(extent))
     } else {
-      expect bridges.size > 1 and extent == "{bridges[0]} to {bridges[bridges.size - 1]}"
+      expect bridges.size > 1 and extent == "{bridges[0].name} to {bridges[bridges.size - 1].name}"
     }
 
     speed_mph = speed.strip_suffix(" mph") else panic("a speed has no unit")
@@ -94,8 +139,8 @@ pub fn stretches_on(page: Str) -> List<ShownStretch> {
 // Each bridge is shown once, in order and under its own conditions, and no neighbors match.
 pub fn expect_route(shown: [ShownStretch], route: [PostedBridge]) {
   expect shown.flat_map(
-    stretch => stretch.bridges.map(name => (copy name, copy stretch.conditions))
-  ) == route.map(bridge => (copy bridge.name, conditions_of(bridge)))
+    stretch => stretch.bridges.map(bridge => (copy bridge, copy stretch.conditions))
+  ) == route.map(bridge => (bridge.shown(), conditions_of(bridge)))
 
   for i in 1..shown.size { expect shown[i - 1].conditions != shown[i].conditions }
 }
@@ -117,7 +162,8 @@ fn conditions_of(bridge: PostedBridge) -> ShownConditions {
 pub fn rows_matching(shown: [ShownStretch], number: Str, expires_at: Str) -> List<Text> {
   List.filled_by(shown.size, index => {
     ShownStretch { conditions, bridges } = shown[index]
-    extent = "{bridges[0]}|{bridges[bridges.size - 1]}|{bridges.size}"
+    (first, last) = (bridges[0], bridges[bridges.size - 1])
+    extent = "{first.name}|{last.name}|{bridges.size}"
     rules = "{conditions.speed_mph}|{conditions.lanes}|{conditions.escorts}"
     "{number}|{expires_at}|{index + 1}|{extent}|{rules}"
   })

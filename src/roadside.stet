@@ -128,14 +128,14 @@ fn missing_page() -> Html {
 fn stretch_section(stretch: Stretch, position: Int, total: Int) -> Html {
   claim result.text() == section_text(stretch, position, total)
 
-  var extent = copy stretch.first_bridge(), bridge_list: Html = ""
+  var extent = label(stretch.bridges[0]), bridge_list: Html = ""
   if stretch.bridges.size > 1 {
-    extent.add(" to {stretch.last_bridge()}")
+    extent = "{stretch.first_bridge()} to {stretch.last_bridge()}"
     var items: Html = ""
     for done, bridge in stretch.bridges {
       invariant items.text() == list_items(stretch.bridges[..done])
 
-      items.add("<li>{bridge.name}</li>")
+      items.add("<li>{label(bridge)}</li>")
     }
 
     bridge_list = "<ul>{items}</ul>"
@@ -147,6 +147,13 @@ fn stretch_section(stretch: Stretch, position: Int, total: Int) -> Html {
     <section><h2>Stretch {position} of {total}: {extent}</h2><dl>
     {condition_rows(stretch.conditions)}</dl>{bridge_list}</section>
     """
+}
+
+fn label(bridge: Bridge) -> Text {
+  claim result == label_text(bridge)
+
+  place = bridge.place else return bridge.name
+  "{bridge.name} ({place.road}, milepost {bridges.miles_text(place.milepost)})"
 }
 
 fn condition_rows(conditions: Conditions) -> Html {

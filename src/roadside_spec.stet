@@ -69,7 +69,7 @@ spec fn section_text(stretch: Stretch, position: Int, total: Int) -> [u8] {
 
 spec fn extent_text(bridges: [Bridge]) -> [u8] {
   last = bridges.last() else return ""
-  if bridges.size == 1 { last.name } else { bridges[0].name + " to " + last.name }
+  if bridges.size == 1 { label_text(last) } else { bridges[0].name + " to " + last.name }
 }
 
 // A bridge that's alone in its stretch is only named in the heading.
@@ -78,7 +78,12 @@ spec fn bridge_list_text(bridges: [Bridge]) -> [u8] {
 }
 
 spec fn list_items(bridges: [Bridge]) -> [u8] {
-  bridges.flat_map(bridge => "<li>" + bridge.name.html_escaped() + "</li>")
+  bridges.flat_map(bridge => "<li>" + label_text(bridge).html_escaped() + "</li>")
+}
+
+spec fn label_text(bridge: Bridge) -> [u8] {
+  place = bridge.place else return bridge.name
+  bridge.name + " (" + place.road + ", milepost " + bridges.miles_text(place.milepost) + ")"
 }
 
 spec fn conditions_text(speed_mph: Int, lanes: Lanes, escorts: Int) -> [u8] {
