@@ -669,6 +669,7 @@ fn sheet_rows(client: TestClient) -> List<Text> {
 
 const sheet_header =
   "permit|expires_at|stretch|first_bridge|last_bridge|bridge_count|speed_mph|lanes|escorts"
+    + "|first_road|first_milepost|last_road|last_milepost"
 
 test "the sheet has the stretches of every active permit, and of no other" {
   with_server(() => {
@@ -686,10 +687,10 @@ test "the sheet has the stretches of every active permit, and of no other" {
     wait(1h)
     expect sheet_rows(script) == [
       sheet_header,
-      "OS-3|2027-03-05T17:00:00Z|1|Mill Creek|Elm Street|2|45|1 or 2|0",
-      "OS-3|2027-03-05T17:00:00Z|2|Green River|Green River|1|10|2|2",
-      "OS-3|2027-03-05T17:00:00Z|3|Rail Yard|Rail Yard|1|45|1 or 2|0",
-      "OS-4|2027-03-05T17:00:00Z|1|Oak Run|Oak Run|1|20|3|1",
+      "OS-3|2027-03-05T17:00:00Z|1|Mill Creek|Elm Street|2|45|1 or 2|0||||",
+      "OS-3|2027-03-05T17:00:00Z|2|Green River|Green River|1|10|2|2||||",
+      "OS-3|2027-03-05T17:00:00Z|3|Rail Yard|Rail Yard|1|45|1 or 2|0||||",
+      "OS-4|2027-03-05T17:00:00Z|1|Oak Run|Oak Run|1|20|3|1||||",
     ]
   })
 }
@@ -711,7 +712,7 @@ test "the page and the sheet list lanes in the order of their numbers" {
     expect post_permit(office, "OS-1", one_bridge(lanes: [10, 32, 2, 1])).status() == 201
     expect words_on(page_of("OS-1")).contains("| Allowed lanes | 1 or 2 or 10 or 32 |")
     expect sheet_rows(office)
-      == [sheet_header, "OS-1|2027-03-05T17:00:00Z|1|A|A|1|45|1 or 2 or 10 or 32|0"]
+      == [sheet_header, "OS-1|2027-03-05T17:00:00Z|1|A|A|1|45|1 or 2 or 10 or 32|0||||"]
   })
 }
 
@@ -726,7 +727,7 @@ test "a bridge's name can't run as a formula or break its row" {
       `
     expect post_permit(office, "OS-1", route).status() == 201
     expect sheet_rows(office)
-      == [sheet_header, "OS-1|2027-03-05T17:00:00Z|1|'=1+1|Río \"A\",\nnorth|2|45|1|0"]
+      == [sheet_header, "OS-1|2027-03-05T17:00:00Z|1|'=1+1|Río \"A\",\nnorth|2|45|1|0||||"]
   })
 }
 
@@ -735,7 +736,7 @@ test "a spreadsheet won't take a permit's number or a bridge's name for a date" 
     office = admin()
     expect post_permit(office, "OCT-2041", one_bridge("MAR-4-11")).status() == 201
     expect sheet_rows(office)
-      == [sheet_header, "'OCT-2041|2027-03-05T17:00:00Z|1|'MAR-4-11|'MAR-4-11|1|45|1|0"]
+      == [sheet_header, "'OCT-2041|2027-03-05T17:00:00Z|1|'MAR-4-11|'MAR-4-11|1|45|1|0||||"]
   })
 }
 
@@ -1146,6 +1147,28 @@ test "the page gives each bridge's road and milepost, and a stretch may change r
         "Ash (US-6, milepost 80) | Green West (i 80, milepost 20.25)",
         "Stretch 4 of 4: Pine (I-80, milepost 13) | {fast}",
       ].join(" | ")
+  })
+}
+
+test "a stretch's row ends with the places of its first and last bridges" {
+  with_server(() => {
+    office = admin()
+    expect post_permit(office, "OS-9", looping_route).status() == 201
+    expect office.get("/stretches.csv").body.lines()[1..] == [
+      "OS-9,2027-03-05T17:00:00Z,1,Mill,Elm,2,45,1 or 2,0,I-80,10,I-80,14.5",
+      "OS-9,2027-03-05T17:00:00Z,2,Green,Oak,2,10,2,2,I-80,20.25,US-6,88",
+      "OS-9,2027-03-05T17:00:00Z,3,Ash,Green West,2,30,1,1,US-6,80,i 80,20.25",
+      "OS-9,2027-03-05T17:00:00Z,4,Pine,Pine,1,45,1 or 2,0,I-80,13,I-80,13",
+    ]
+  })
+}
+
+test "a spreadsheet won't run a road, or take it for a date or another number" {
+  with_server(() => {
+    office = admin()
+    road = each("=1+1", "MAR-12", "3-4", "007", "1E5")
+    expect post_permit(office, "OS-1", "[{bridge_at(road, "100")}]").status() == 201
+    expect sheet_rows(office)[1].ends_with("|'{road}|100|'{road}|100")
   })
 }
 

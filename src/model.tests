@@ -165,7 +165,8 @@ pub fn rows_matching(shown: [ShownStretch], number: Str, expires_at: Str) -> Lis
     (first, last) = (bridges[0], bridges[bridges.size - 1])
     extent = "{first.name}|{last.name}|{bridges.size}"
     rules = "{conditions.speed_mph}|{conditions.lanes}|{conditions.escorts}"
-    "{number}|{expires_at}|{index + 1}|{extent}|{rules}"
+    places = "{first.road}|{first.milepost}|{last.road}|{last.milepost}"
+    "{number}|{expires_at}|{index + 1}|{extent}|{rules}|{places}"
   })
 }
 

@@ -3,20 +3,25 @@ part sheet_spec
 
 import csv
 import time
+import ./bridges { Bridge }
 import ./permits { Permit }
 import ./state { State }
 import ./stretches { Stretch }
 
-table Column   | format: csv.ColumnFormat {
-  permit       | :words
-  expires_at   | :general
-  stretch      | :general
-  first_bridge | :words
-  last_bridge  | :words
-  bridge_count | :general
-  speed_mph    | :general
-  lanes        | :words
-  escorts      | :general
+table Column     | format: csv.ColumnFormat {
+  permit         | :words
+  expires_at     | :general
+  stretch        | :general
+  first_bridge   | :words
+  last_bridge    | :words
+  bridge_count   | :general
+  speed_mph      | :general
+  lanes          | :words
+  escorts        | :general
+  first_road     | :words
+  first_milepost | :general
+  last_road      | :words
+  last_milepost  | :general
 }
 
 // The sheet as of one moment. It's larger than the permits themselves, and may not fit in memory,
@@ -103,6 +108,7 @@ fn permit_lines(
 fn stretch_line(number: Str, expiry: Str, position: Int, stretch: Stretch) -> Text {
   claim is_line_for(result, row_for(number, expiry, position, stretch))
 
+  (first, last) = (stretch.bridges[0], stretch.bridges[stretch.bridges.size - 1])
   cells = Column.all.map(column => match column {
     :permit => copy number
     :expires_at => copy expiry
@@ -113,6 +119,10 @@ fn stretch_line(number: Str, expiry: Str, position: Int, stretch: Stretch) -> Te
     :speed_mph => "{stretch.conditions.speed_mph}"
     :lanes => stretch.conditions.lane_list()
     :escorts => "{stretch.conditions.escorts}"
+    :first_road => road_cell(first)
+    :first_milepost => milepost_cell(first)
+    :last_road => road_cell(last)
+    :last_milepost => milepost_cell(last)
   })
 
   // :words doesn't mark a date like MAR-12, and :codes for a whole column would mark I-80 too.
@@ -124,6 +134,12 @@ fn stretch_line(number: Str, expiry: Str, position: Int, stretch: Stretch) -> Te
   var line = csv.Writer.for_people(',', formats)
   line.write_row(cells)
   line.take_text()
+}
+
+fn road_cell(bridge: Bridge) -> Text { bridge.place?.road else "" }
+
+fn milepost_cell(bridge: Bridge) -> Text {
+  if bridge.place is some(place) { bridges.miles_text(place.milepost) } else { "" }
 }
 
 const non_letters = ascii_set_where(c => not c.is_letter())

@@ -31,7 +31,7 @@ spec fn rows_in_parts(count: Int, permits: [(Text, Permit)], now: Moment) -> [Li
 spec fn header() -> [Text] {
   [
     "permit", "expires_at", "stretch", "first_bridge", "last_bridge", "bridge_count", "speed_mph",
-    "lanes", "escorts",
+    "lanes", "escorts", "first_road", "first_milepost", "last_road", "last_milepost",
   ]
 }
 
@@ -64,4 +64,11 @@ spec fn row_for(number: Str, expiry: Str, position: Int, stretch: Stretch) -> [T
     stretches.lanes_text(conditions.lanes),
     signed_decimal(conditions.escorts),
   ]
+    + place_cells(bridges[0])
+    + place_cells(bridges[bridges.size - 1])
+}
+
+spec fn place_cells(bridge: Bridge) -> [Text] {
+  place = bridge.place else return ["", ""]
+  [place.road, bridges.miles_text(place.milepost)]
 }

@@ -25,8 +25,8 @@ fn check_old_permit(office: web.Client) {
 
   rows = csv.rows(office.get("/stretches.csv").text(), ',').map(row => row.join("|"))
   if rows[1..] != [
-    "OS-1|9999-12-31T23:59:59Z|1|\u{200b}|Mill \u{202e}08-I|2|45|1|0",
-    "OS-1|9999-12-31T23:59:59Z|2|A\u{0}B|A\u{0}B|1|10|1|0",
+    "OS-1|9999-12-31T23:59:59Z|1|\u{200b}|Mill \u{202e}08-I|2|45|1|0||||",
+    "OS-1|9999-12-31T23:59:59Z|2|A\u{0}B|A\u{0}B|1|10|1|0||||",
   ] {
     panic("the old permit's rows have changed")
   }
