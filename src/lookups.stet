@@ -1,0 +1,95 @@
+// Finds the bridges at or around the spot where an officer stands.
+must only panic explicitly
+
+import unicode
+import ./bridges { Bridge, Milepost, Miles, Road }
+
+// Two roads are the same just if their keys are. A key isn't Text, so that a page can't show one
+// that was typed.
+pub type RoadKey { letters: Text }
+
+pub fn road_key(road: Str) -> RoadKey {
+  var letters = ""
+  for c in road.chars {
+    if not bridges.is_blank(c) and not bridges.is_hyphen(c) { letters.push_char(c.lower_ascii()) }
+  }
+
+  RoadKey { letters }
+}
+
+// Each road once, in route order, as it's first spelled.
+pub fn roads_of(route: [Bridge]) -> List<Road> {
+  var seen = Set<RoadKey>(), roads = List<Road>()
+  for bridge in route {
+    place = bridge.place else continue
+    if seen.add(road_key(place.road)) { roads.push(place.road) }
+  }
+
+  roads
+}
+
+pub data Spot { road: RoadKey, milepost: Milepost }
+
+pub type Asked = whole_route | spot(Spot) | unreadable
+
+pub fn read_typed(road: Str, milepost: Str) -> Asked {
+  has_road = not road.chars.all(c => bridges.is_blank(c))
+  number = unicode.trim_where(milepost, c => bridges.is_blank(c))
+  if not has_road and number.is_empty() { return :whole_route }
+
+  // `read_milepost` would also take a sign or an exponent.
+  if not has_road or not number.bytes.all(c => c.is_digit() or c == '.') { return :unreadable }
+  :spot(Spot {
+    road: road_key(road),
+    milepost: bridges.read_milepost(number) else return :unreadable,
+  })
+}
+
+// Each of these has an index in the route. For :between it's that of the bridge behind the load,
+// and the next one is ahead.
+pub type Answer = at(Size) | between(Size)
+
+pub type Finding = answers(List<Answer>) | nearest(List<Size>, Miles) | unlisted_road
+
+pub fn find(route: [Bridge], spot: Spot) -> Finding {
+  // A bridge on another road has none.
+  mileposts = route.map(bridge => milepost_on(spot.road, bridge))
+  answers = answers_at(spot.milepost, mileposts)
+  if answers.is_empty() { nearest_to(spot.milepost, mileposts) } else { :answers(answers) }
+}
+
+fn milepost_on(road: RoadKey, bridge: Bridge) -> Milepost? {
+  place = try bridge.place
+  if road_key(place.road) == road { place.milepost } else { none }
+}
+
+fn answers_at(here: Milepost, mileposts: [Milepost?]) -> List<Answer> {
+  var answers = List<Answer>()
+  for index, on_road in mileposts {
+    milepost = on_road else continue
+    if milepost == here {
+      answers.push(:at(index))
+    } else if mileposts.get(index + 1) is some(some(next))
+        and min(milepost, next) < here < max(milepost, next) {
+      answers.push(:between(index))
+    }
+  }
+
+  answers
+}
+
+fn nearest_to(here: Milepost, mileposts: [Milepost?]) -> Finding {
+  var nearest = List<Size>(), least: Miles = 0
+  for index, on_road in mileposts {
+    milepost = on_road else continue
+    distance = (milepost - here).abs()
+    if nearest.is_empty() or distance < least {
+      nearest = [index]
+      least = distance
+    } else if distance == least {
+      nearest.push(index)
+    }
+  }
+
+  if nearest.is_empty() { :unlisted_road } else { :nearest(nearest, least) }
+}

@@ -1,0 +1,81 @@
+import ./bridges { Place }
+import ./model
+
+fn route_through(places: [(Road, Milepost)]) -> List<Bridge> {
+  places.map(((road, milepost)) => Bridge {
+    name: "Creek",
+    speed_mph: 45,
+    lanes: Set.of([1]),
+    escorts: 0,
+    place: Box.of(Place { road, milepost }),
+  })
+}
+
+fn spot(road: Str, milepost: Milepost) -> Spot { Spot { road: road_key(road), milepost } }
+
+test "mileposts may rise, fall or repeat, and each pass is an answer" {
+  route = route_through([("A", 1), ("A", 3), ("A", 2), ("A", 2), ("A", 1), ("A", 3)])
+  expect find(route, spot("A", 2)) == :answers([:between(0), :at(2), :at(3), :between(4)])
+  expect find(route, spot("A", 3)) == :answers([:at(1), :at(5)])
+  expect find(route, spot("A", 2.999)) == :answers([:between(0), :between(1), :between(4)])
+}
+
+test "a spot isn't between two bridges if the route leaves the road between them" {
+  route = route_through([("A", 1), ("B", 2), ("A", 3)])
+  expect find(route, spot("A", 2)) == :nearest([0, 2], 1)
+  expect find(route, spot("A", 2.001)) == :nearest([2], 0.999)
+  expect find(route, spot("B", 1)) == :nearest([1], 1)
+  expect find(route, spot("C", 2)) == :unlisted_road
+}
+
+expect find([], spot("A", 0)) == :unlisted_road
+expect find(route_through([("A", 0)]), spot("A", 9999.999)) == :nearest([0], 9999.999)
+
+test "each road is listed once, as it's first spelled" {
+  route = route_through([("us 6", 1), ("I-80", 1), ("US-6", 1), ("I-8", 1), ("i80", 1)])
+  expect roads_of(route) == ["us 6", "I-80", "I-8"]
+}
+
+test "any two characters make the same road just if the model says so" {
+  var model_of = Map<RoadKey, Text>(), key_of = Map<Text, RoadKey>()
+  for code in 0..=0x10ffff {
+    road = "I{Char.of(u32(code)) else continue}80"
+    (key, bare) = (road_key(road), model.bare_road(road))
+    expect model_of.get_or_insert(key, bare) == bare and key_of.get_or_insert(bare, key) == key
+  }
+}
+
+test "a typed milepost is plain digits, and spaces around it are ignored" {
+  typed = each("12.5", " 12.5\t", "\u{a0}12.5\u{200b}", "0012.500", "12.5000")
+  expect read_typed("i80", typed) == :spot(spot("I-80", 12.5))
+}
+
+expect read_typed("A", each("0", "0.", ".0")) == :spot(spot("A", 0))
+expect read_typed("A", "9999.999") == :spot(spot("A", 9999.999))
+expect read_typed(each("", " ", "\u{a0}"), each("", " ")) == :whole_route
+expect read_typed(each("", " "), "12") == :unreadable
+
+test "any other milepost can't be read" {
+  for typed in [
+    "",
+    " ",
+    ".",
+    "abc",
+    "-1",
+    "-0",
+    "+1",
+    "1e1",
+    "0x1",
+    "1_0",
+    "1,5",
+    "1 2",
+    "1.2.3",
+    "12.3456",
+    "10000",
+    "9999.9991",
+    "١٢",
+    "9".repeat(30),
+  ] {
+    expect read_typed("A", typed) == :unreadable
+  }
+}
