@@ -1172,6 +1172,169 @@ test "a spreadsheet won't run a road, or take it for a date or another number" {
   })
 }
 
+// Both routes have to give the same page.
+fn look_up(road: Str, milepost: Str, number: Str = "os-9") -> Reply {
+  ask(number, "road={road.percent_encode()}&milepost={milepost.percent_encode()}")
+}
+
+fn ask(number: Str, query: Str) -> Reply {
+  page = anonymous().get("/permits?number={number}&{query}")
+  other = anonymous().get("/permits/{number}?{query}")
+  expect other.status() == page.status() and other.body == page.body
+  expect page.header("cache-control").contains("no-store")
+  expect other.header("cache-control").contains("no-store")
+  page
+}
+
+const after_answers = "Show the whole route"
+
+fn expect_answers(road: Str, milepost: Str, parts: [Str]) {
+  page = look_up(road, milepost)
+  expect page.status() == 200
+  expect main_words(page) == "{parts.join(" | ")} | {after_answers}"
+  expect page.body.contains(`<a href="/permits/OS-9">`)
+}
+
+test "a lookup between two bridges gives each its own stretch, and names no others" {
+  with_server(() => {
+    expect post_permit(admin(), "OS-9", looping_route).status() == 201
+    expect_answers("i80", "12", [
+      "Between these bridges",
+      "Behind the load: Mill (I-80, milepost 10) | Stretch 1 of 4",
+      fast,
+      "Ahead of the load: Elm (I-80, milepost 14.5) | Stretch 1 of 4",
+      fast,
+    ])
+
+    expect_answers("US-6", " 84 ", [
+      "Between these bridges",
+      "Behind the load: Oak (US-6, milepost 88) | Stretch 2 of 4",
+      slow,
+      "Ahead of the load: Ash (US-6, milepost 80) | Stretch 3 of 4",
+      medium,
+    ])
+  })
+}
+
+test "a lookup says how many times the route passes, and gives each in order" {
+  with_server(() => {
+    expect post_permit(admin(), "OS-9", looping_route).status() == 201
+    expect_answers("I-80", "14.5", [
+      "The route passes here 2 times.",
+      "At this bridge | Elm (I-80, milepost 14.5) | Stretch 1 of 4",
+      fast,
+      "Between these bridges",
+      "Behind the load: Green West (i 80, milepost 20.25) | Stretch 3 of 4",
+      medium,
+      "Ahead of the load: Pine (I-80, milepost 13) | Stretch 4 of 4",
+      fast,
+    ])
+
+    expect_answers("I-80", "20.250", [
+      "The route passes here 2 times.",
+      "At this bridge | Green (I-80, milepost 20.25) | Stretch 2 of 4",
+      slow,
+      "At this bridge | Green West (i 80, milepost 20.25) | Stretch 3 of 4",
+      medium,
+    ])
+  })
+}
+
+test "a lookup with no answer gives the nearest bridges on that road" {
+  with_server(() => {
+    expect post_permit(admin(), "OS-9", looping_route).status() == 201
+    expect_answers("I-80", "25", [
+      "Nearest bridge on that road, 4.75 miles away",
+      "Green (I-80, milepost 20.25) | Stretch 2 of 4",
+      slow,
+      "Nearest bridge on that road, 4.75 miles away",
+      "Green West (i 80, milepost 20.25) | Stretch 3 of 4",
+      medium,
+    ])
+
+    for (milepost, distance) in [("79.9", "0.1 miles"), ("79", "1 mile"), ("0", "80 miles")] {
+      expect_answers("US-6", milepost, [
+        "Nearest bridge on that road, {distance} away",
+        "Ash (US-6, milepost 80) | Stretch 3 of 4",
+        medium,
+      ])
+    }
+  })
+}
+
+test "a road that the permit doesn't list is never repeated" {
+  with_server(() => {
+    expect post_permit(admin(), "OS-9", looping_route).status() == 201
+    for road in ["Call 555-0100", "I-8", "I-800", "-", `"><h1>REVOKED`, "9".repeat(3_000)] {
+      expect_answers(road, "5", ["This permit lists no bridge on that road."])
+      expect look_up(road, "5").body == look_up("Z", "5").body
+      expect look_up(road, "abc").body == look_up("Z", "abc").body
+    }
+
+    expect not look_up("Call 555-0100", "5").contains("555-0100")
+  })
+}
+
+const unreadable_queries: List<Text> = [
+  "road=I-80&milepost=abc", "road=I-80&milepost=-1", "road=I-80&milepost=1e1",
+  "road=I-80&milepost=12.3456", "road=I-80&milepost=10000", "road=I-80&milepost=", "road=I-80",
+  "milepost=12", "road=+&milepost=12", "road=%FF&milepost=12", "road=I-80&milepost=%FF",
+  "road=I-80&milepost=12%00", "road=I-80&milepost=%zz", "road=I-80&road=US-6&milepost=12",
+]
+
+const instructions = "Give both a road and a milepost. Type the milepost in digits, from 0 to 9999.999 with at most three decimals, as in 14.5."
+
+test "a place that can't be read gets a page that says what to type" {
+  with_server(() => {
+    expect post_permit(admin(), "OS-9", looping_route).status() == 201
+    for query in unreadable_queries {
+      page = ask("OS-9", query)
+      expect page.status() == 400 and main_words(page) == "{instructions} | {after_answers}"
+    }
+
+    for query in ["", "road=&milepost=", "road=+&milepost=+", "road=", "other=%FF&%FF=1"] {
+      page = ask("OS-9", query)
+      expect page.status() == 200 and page.body == page_of("OS-9").body
+    }
+  })
+}
+
+test "a revoked, expired or unknown permit's page is the same whatever place is asked" {
+  with_server(() => {
+    office = admin()
+    expect post_permit(office, "OS-8", looping_route, "2027-02-01T00:00:00Z").status() == 201
+    expect post_permit(office, "OS-9", looping_route).status() == 201
+    expect revoke(office, "OS-9").status() == 200
+    for (number, status, standing) in [
+      ("OS-9", 200, "REVOKED"),
+      ("OS-8", 200, "EXPIRED"),
+      ("OS-7", 404, "NOT FOUND"),
+    ] {
+      plain = page_of(number)
+      expect words_on(plain).starts_with(standing)
+      expect not plain.contains("I-80") and not plain.contains("Mill")
+      for query in unreadable_queries + ["road=I-80&milepost=12"] {
+        page = ask(number, query)
+        expect page.status() == status and page.body == plain.body
+      }
+    }
+  })
+}
+
+test "a permit without roads gives its whole page, and says that it has no mileposts" {
+  with_server(() => {
+    expect post_permit(admin(), "OS-9", each(sample_route, "[]")).status() == 201
+    whole = main_words(page_of("OS-9"))
+    page = look_up("I-80", "12")
+    expect page.status() == 200 and main_words(page) == "This permit has no mileposts. | {whole}"
+
+    refused = look_up("I-80", "abc")
+    expect refused.status() == 400
+    expect main_words(refused)
+      == "This permit has no mileposts. | {instructions} | Show the whole route"
+  })
+}
+
 // There's only one office, so every "customer" here is the same one, and shares its permits.
 fn set_up_office(name: Str) -> Customer {
   office = admin()
@@ -1183,6 +1346,8 @@ fn set_up_office(name: Str) -> Customer {
 
   expect revoke(script, "{number}-2").status() == 200
   expect anonymous().get("/permits?number={number}-1").status() == 200
+  expect post_permit(script, "{number}-3", looping_route).status() == 201
+  expect look_up("I-80", "12", "{number}-3").status() == 200
   Customer { people: [office, script], refused: [(script, "/keys/*"), (script, "/password")] }
 }
 

@@ -1,16 +1,18 @@
 // The pages that officers read at the roadside. They need no sign-in and no scripts, and each is a
 // single request, since the signal may be poor.
-part roadside_spec
+part roadside_lookup, roadside_spec
 
+import error
 import markup
 import time
 import server/http { Anyone, Request, Response }
 import server/page
 import server/verbs { Verbs }
-import ./bridges { Bridge, Lanes }
+import ./bridges { Bridge, Lanes, Miles }
+import ./lookups { Answer, Asked, Finding }
 import ./permits { Permit }
 import ./state { database }
-import ./stretches { Conditions, Stretch }
+import ./stretches { Conditions, Crossing, Stretch }
 
 const style: Html = embed "style.html"
 
@@ -23,16 +25,27 @@ pub fn add_routes(edit router: http.Router<Text>) {
 }
 
 data Lookup is http.Query { number: Text }
+data TypedSpot is http.Query { road: Text = "", milepost: Text = "" }
 
-fn look_up(caller: Anyone, request: Request, lookup: Lookup) -> Response {
-  show(caller, request, lookup.number)
+fn look_up(
+  caller: Anyone,
+  request: Request,
+  lookup: Lookup,
+  spot: http.Later<TypedSpot>,
+) -> Response {
+  show(caller, request, lookup.number, spot)
 }
 
-fn show(_: Anyone, request: Request, number: Str) -> Response {
+// The spot is read here, so that even one that isn't text can't hide the permit's status.
+fn show(_: Anyone, request: Request, number: Str, spot: http.Later<TypedSpot>) -> Response {
   as_printed = permits.as_printed(number)
+  asked = read_spot(spot) catch error.Error { status: 400, .. } { :unreadable }
   now = Clock.now()
   response = database.read(request, state => match state.permits.get(as_printed) {
-    some(permit) => page.html(200, permit_page(as_printed, permit, now))
+    some(permit) => {
+      is_refused = asked is :unreadable and permit.standing(now) is :in_force(_)
+      page.html(if is_refused { 400 } else { 200 }, permit_page(as_printed, permit, asked, now))
+    }
     none => page.html(404, missing_page())
   })
 
@@ -40,7 +53,12 @@ fn show(_: Anyone, request: Request, number: Str) -> Response {
   response.header("cache-control", "no-store")
 }
 
-fn permit_page(number: Str, permit: Permit, now: Moment) -> Html {
+fn read_spot(spot: http.Later<TypedSpot>) -> Asked {
+  typed = spot.read()
+  lookups.read_typed(typed.road, typed.milepost)
+}
+
+fn permit_page(number: Str, permit: Permit, asked: Asked, now: Moment) -> Html {
   claim if permit.revoked_at is not none {
     opens_with(result, "REVOKED", "not-in-force", number)
   } else if now >= permit.expires_at {
@@ -50,20 +68,38 @@ fn permit_page(number: Str, permit: Permit, now: Moment) -> Html {
   }
 
   claim if permit.standing(now) is :in_force(merged) {
-    is_in_force_page(result, number, in_utc(permit.expires_at), merged, now)
+    is_in_force_page(
+      result,
+      number,
+      in_utc(permit.expires_at),
+      main_for(number, permit.route, merged, asked).text(),
+      now,
+    )
   }
 
   expiry = in_utc(permit.expires_at)
   match permit.standing(now) {
-    :in_force(merged) => in_force_page(number, expiry, merged, now)
+    :in_force(merged) =>
+      in_force_page(number, expiry, main_for(number, permit.route, merged, asked), now)
     :revoked(moment) => ended_page("REVOKED", number, "was revoked at {in_utc(moment)}", now)
     :expired => ended_page("EXPIRED", number, "expired at {expiry}", now)
   }
 }
 
-fn in_force_page(number: Str, expiry: Str, merged: [Stretch], now: Moment) -> Html {
-  claim opens_with(result, "IN FORCE", "in-force", number)
-  claim is_in_force_page(result, number, expiry, merged, now)
+fn main_for(number: Str, route: [Bridge], merged: [Stretch], asked: Asked) -> Html {
+  has_roads = route.any(bridge => bridge.place is not none)
+  link = whole_route_link(number)
+  match asked {
+    :whole_route => stretch_sections(merged)
+    :spot(spot) if has_roads => "{finding_sections(merged, lookups.find(route, spot))}{link}"
+    :spot(_) => "{no_mileposts}{stretch_sections(merged)}"
+    :unreadable if has_roads => "{what_to_type}{link}"
+    :unreadable => "{no_mileposts}{what_to_type}{link}"
+  }
+}
+
+fn stretch_sections(merged: [Stretch]) -> Html {
+  claim result.text() == stretches_text(merged)
 
   var sections: Html = ""
   for index, stretch in merged {
@@ -73,6 +109,12 @@ fn in_force_page(number: Str, expiry: Str, merged: [Stretch], now: Moment) -> Ht
   }
 
   if merged.is_empty() { sections.add("<p>This route crosses no bridges.</p>") }
+  sections
+}
+
+fn in_force_page(number: Str, expiry: Str, main: Html, now: Moment) -> Html {
+  claim opens_with(result, "IN FORCE", "in-force", number)
+  claim is_in_force_page(result, number, expiry, main.text(), now)
 
   header: Html = """
     <header class="in-force"><h1>IN FORCE</h1><p>Permit {number} is in force until {expiry}.</p></header>
@@ -82,7 +124,7 @@ fn in_force_page(number: Str, expiry: Str, merged: [Stretch], now: Moment) -> Ht
     <footer><p>Lane 1 is the rightmost in the direction of travel.</p>{checked_at(now)}</footer>
     """
 
-  body: Html = "{header}\n<main>{sections}</main>\n{footer}"
+  body: Html = "{header}\n<main>{main}</main>\n{footer}"
   prove header.text() == in_force_header(number, expiry)
   prove footer.text() == in_force_footer(now)
   document("IN FORCE: permit {number}", body)

@@ -16,24 +16,18 @@ spec fn up_to_body(title: [u8]) -> [u8] {
   preamble.text() + "<title>" + title.html_escaped() + "</title>" + style.text() + "</head>\n<body>"
 }
 
-// Once a permit has ended, its page is that of a permit with no bridges. So it can't show a name, a
-// condition or even a count of stretches.
-pub proof fn ended_page_ignores_route(number: Str, permit: Permit, now: Moment) {
+// Once a permit has ended, its page is that of a permit with no bridges, whatever is asked. So it
+// can't show a name, a road, a condition or even a count of stretches.
+pub proof fn ended_page_ignores_route(number: Str, permit: Permit, asked: Asked, now: Moment) {
   require permit.revoked_at is not none or now >= permit.expires_at
 
-  claim permit_page(number, permit, now).text()
-    == permit_page(number, Permit { ..permit, route: [] }, now).text()
+  claim permit_page(number, permit, asked, now).text()
+    == permit_page(number, Permit { ..permit, route: [] }, :whole_route, now).text()
 }
 
 // The whole page, so that nothing else on it could be taken for a condition.
-spec fn is_in_force_page(
-  page: Html,
-  number: Str,
-  expiry: Str,
-  merged: [Stretch],
-  now: Moment,
-) -> Bool {
-  main = "<main>" + main_content(merged) + "</main>"
+spec fn is_in_force_page(page: Html, number: Str, expiry: Str, content: [u8], now: Moment) -> Bool {
+  main = "<main>" + content + "</main>"
   body = in_force_header(number, expiry) + "\n" + main + "\n" + in_force_footer(now)
   page.text() == up_to_body("IN FORCE: permit " + number) + body + "</body></html>"
 }
@@ -48,7 +42,7 @@ spec fn in_force_footer(now: Moment) -> [u8] {
   "<footer>" + lane_note + checked_at(now).text() + "</footer>"
 }
 
-spec fn main_content(merged: [Stretch]) -> [u8] {
+spec fn stretches_text(merged: [Stretch]) -> [u8] {
   if merged.size == 0 { return "<p>This route crosses no bridges.</p>" }
   first_sections(merged, merged.size)
 }

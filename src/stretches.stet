@@ -67,6 +67,23 @@ pub fn merge(route: Route) -> List<Stretch> {
   stretches
 }
 
+// A bridge, with the number and the conditions of the stretch that it's in.
+pub data Crossing { bridge: Bridge, stretch_number: Int, conditions: Conditions }
+
+// There's one for each bridge of the route, in order.
+pub fn crossings(stretches: [Stretch]) -> List<Crossing> {
+  var all = List<Crossing>()
+  for index, stretch in stretches {
+    all.append(stretch.bridges.map(bridge => Crossing {
+      bridge,
+      stretch_number: index + 1,
+      conditions: stretch.conditions,
+    }))
+  }
+
+  all
+}
+
 pub spec fn are_right_for(stretches: [Stretch], route: [Bridge]) -> Bool {
   covers_in_order(stretches, route)
     and neighbors_differ(stretches)

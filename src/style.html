@@ -6,6 +6,8 @@
   header.not-in-force { background: #a31515; }
   h1, header p { margin: 0; }
   h2 { margin: 0; font-size: 1.125rem; }
+  h3 { margin: 0.75rem 0 0; font-size: 1rem; }
+  h3 + p { margin: 0; }
   section { padding: 1rem 0; border-bottom: 2px solid #111; }
   dl { display: grid; grid-template-columns: 1fr 1fr auto; gap: 0.75rem; margin: 0.5rem 0; }
   dt, footer { font-size: 0.9rem; color: #444; }

@@ -1,0 +1,62 @@
+// What a page says about the spot where an officer stands. A permit lists only bridges, so none of
+// this may say that a load is on or off its route.
+part of roadside
+
+const no_mileposts: Html = "<p>This permit has no mileposts.</p>"
+
+const what_to_type: Html = """
+  <p>Give both a road and a milepost. Type the milepost in digits, from 0 to 9999.999 with at most three decimals, as in 14.5.</p>
+  """
+
+fn whole_route_link(number: Str) -> Html {
+  "<p><a href=\"/permits/{number}\">Show the whole route</a></p>"
+}
+
+fn finding_sections(merged: [Stretch], finding: Finding) -> Html {
+  crossings = stretches.crossings(merged)
+  match finding {
+    :answers(answers) => answer_sections(answers, crossings, merged.size)
+    :nearest(indexes, distance) => nearest_sections(indexes, distance, crossings, merged.size)
+    :unlisted_road => "<p>This permit lists no bridge on that road.</p>"
+  }
+}
+
+fn answer_sections(answers: [Answer], crossings: [Crossing], total: Int) -> Html {
+  var sections: Html = ""
+  if answers.size > 1 {
+    sections.add("<p>The route passes here {answers.size} times.</p>")
+  }
+
+  for answer in answers { sections.add(answer_section(answer, crossings, total)) }
+  sections
+}
+
+fn answer_section(answer: Answer, crossings: [Crossing], total: Int) -> Html {
+  match answer {
+    :at(index) =>
+      "<section><h2>At this bridge</h2>{bridge_block("", crossings[index], total)}</section>"
+    :between(index) => {
+      behind = bridge_block("Behind the load: ", crossings[index], total)
+      ahead = bridge_block("Ahead of the load: ", crossings[index + 1], total)
+      "<section><h2>Between these bridges</h2>{behind}{ahead}</section>"
+    }
+  }
+}
+
+fn nearest_sections(indexes: [Size], distance: Miles, crossings: [Crossing], total: Int) -> Html {
+  unit = if distance == 1 { "mile" } else { "miles" }
+  heading: Html = "<h2>Nearest bridge on that road, {bridges.miles_text(distance)} {unit} away</h2>"
+  var sections: Html = ""
+  for index in indexes {
+    sections.add("<section>{heading}{bridge_block("", crossings[index], total)}</section>")
+  }
+
+  sections
+}
+
+fn bridge_block(side: Str, crossing: Crossing, total: Int) -> Html {
+  """
+    <h3>{side}{label(crossing.bridge)}</h3><p>Stretch {crossing.stretch_number} of {total}</p><dl>
+    {condition_rows(crossing.conditions)}</dl>
+    """
+}
