@@ -30,19 +30,30 @@ pub fn roads_of(route: [Bridge]) -> List<Road> {
 
 pub data Spot { road: RoadKey, milepost: Milepost }
 
-pub type Asked = whole_route | spot(Spot) | unreadable
+pub type Asked = whole_route | spot(Spot) | unreadable(RoadKey?)
+
+pub fn Asked.road(self) -> RoadKey? {
+  match self {
+    :whole_route => none
+    :spot(spot) => spot.road
+    :unreadable(road) => road
+  }
+}
 
 pub fn read_typed(road: Str, milepost: Str) -> Asked {
   has_road = not road.chars.all(c => bridges.is_blank(c))
   number = unicode.trim_where(milepost, c => bridges.is_blank(c))
-  if not has_road and number.is_empty() { return :whole_route }
+  if not has_road {
+    return if number.is_empty() { :whole_route } else { :unreadable(none) }
+  }
 
   // `read_milepost` would also take a sign or an exponent.
-  if not has_road or not number.bytes.all(c => c.is_digit() or c == '.') { return :unreadable }
-  :spot(Spot {
-    road: road_key(road),
-    milepost: bridges.read_milepost(number) else return :unreadable,
-  })
+  is_plain = number.bytes.all(c => c.is_digit() or c == '.')
+  if is_plain and bridges.read_milepost(number) is some(read) {
+    :spot(Spot { road: road_key(road), milepost: read })
+  } else {
+    :unreadable(road_key(road))
+  }
 }
 
 // Each of these has an index in the route. For :between it's that of the bridge behind the load,

@@ -53,7 +53,7 @@ test "a typed milepost is plain digits, and spaces around it are ignored" {
 expect read_typed("A", each("0", "0.", ".0")) == :spot(spot("A", 0))
 expect read_typed("A", "9999.999") == :spot(spot("A", 9999.999))
 expect read_typed(each("", " ", "\u{a0}"), each("", " ")) == :whole_route
-expect read_typed(each("", " "), "12") == :unreadable
+expect read_typed(each("", " "), "12") == :unreadable(none)
 
 test "any other milepost can't be read" {
   for typed in [
@@ -76,6 +76,6 @@ test "any other milepost can't be read" {
     "١٢",
     "9".repeat(30),
   ] {
-    expect read_typed("A", typed) == :unreadable
+    expect read_typed("A", typed) == :unreadable(road_key("A"))
   }
 }

@@ -1122,6 +1122,8 @@ const fast = "Speed limit | 45 mph | Allowed lanes | 1 or 2 | Escorts | 0"
 const slow = "Speed limit | 10 mph | Allowed lanes | 2 | Escorts | 2"
 const medium = "Speed limit | 30 mph | Allowed lanes | 1 | Escorts | 1"
 
+const form_words = "Road | I-80 | US-6 | Milepost | Look up"
+
 // The words between the header and the footer of OS-9's page, which has to be in force.
 fn main_words(page: Reply) -> Text {
   expect page.header("cache-control").contains("no-store")
@@ -1139,6 +1141,7 @@ test "the page gives each bridge's road and milepost, and a stretch may change r
     start([])
     expect main_words(page_of("OS-9"))
       == [
+        form_words,
         "Stretch 1 of 4: Mill to Elm | {fast}",
         "Mill (I-80, milepost 10) | Elm (I-80, milepost 14.5)",
         "Stretch 2 of 4: Green to Oak | {slow}",
@@ -1186,7 +1189,7 @@ fn ask(number: Str, query: Str) -> Reply {
   page
 }
 
-const after_answers = "Show the whole route"
+const after_answers = form_words + " | Show the whole route"
 
 fn expect_answers(road: Str, milepost: Str, parts: [Str]) {
   page = look_up(road, milepost)
@@ -1331,7 +1334,46 @@ test "a permit without roads gives its whole page, and says that it has no milep
     refused = look_up("I-80", "abc")
     expect refused.status() == 400
     expect main_words(refused)
-      == "This permit has no mileposts. | {instructions} | Show the whole route"
+      == "This permit has no mileposts. | {instructions} | Road | Milepost | Look up | Show the whole route"
+  })
+}
+
+// The start tags of a page's form and its fields.
+fn form_tags(page: Reply) -> List<Text> {
+  tags = page.body.split('<').map(part => copy part.cut('>').0.trim())
+  tags.filter(tag => tag.cut(' ').0 is "form" | "input" | "select" | "option" | "script")
+}
+
+const milepost_tag = `input id="milepost" name="milepost" inputmode="decimal" autocomplete="off"`
+
+test "a permit's form offers its roads, and keeps the one that was asked for" {
+  with_server(() => {
+    expect post_permit(admin(), "OS-9", looping_route).status() == 201
+    for (page, first, second) in [
+      (page_of("OS-9"), "", ""),
+      (look_up("i80", "12"), ` selected=""`, ""),
+      (look_up("us 6", "84"), "", ` selected=""`),
+      (look_up("us 6", "abc"), "", ` selected=""`),
+      (look_up("US-7", "84"), "", ""),
+    ] {
+      expect form_tags(page) == [
+        `form action="/permits"`,
+        `input type="hidden" name="number" value="OS-9"`,
+        `select id="road" name="road"`,
+        "option value=\"I-80\"{first}",
+        "option value=\"US-6\"{second}",
+        milepost_tag,
+      ]
+    }
+  })
+}
+
+test "the front page's form has an optional road and milepost" {
+  with_server(() => {
+    tags = form_tags(anonymous().get("/"))
+    expect tags[2..]
+      == [`input id="road" name="road" autocomplete="off" spellcheck="false"`, milepost_tag]
+    expect form_tags(page_of("OS-404")) == tags[..2]
   })
 }
 
@@ -1348,6 +1390,12 @@ fn set_up_office(name: Str) -> Customer {
   expect anonymous().get("/permits?number={number}-1").status() == 200
   expect post_permit(script, "{number}-3", looping_route).status() == 201
   expect look_up("I-80", "12", "{number}-3").status() == 200
+
+  // The access test tries a field at a time, which only works once a permit has ended.
+  for path in ["/permits?number={number}-2&", "/permits/{number}-2?"] {
+    for field in ["road", "milepost"] { expect office.get("{path}{field}={name}").status() == 200 }
+  }
+
   Customer { people: [office, script], refused: [(script, "/keys/*"), (script, "/password")] }
 }
 

@@ -108,10 +108,12 @@ pub fn texts_in(html: Str) -> List<Text> {
 }
 
 // Reads the stretches on the page of a permit that's in force. It fails the test if they have any
-// other words among them.
+// other words among them, apart from a form above them.
 pub fn stretches_on(page: Str) -> List<ShownStretch> {
   after_header = page.cut_text("</header>").1 else panic("the page has no header")
-  sections = after_header.cut_text("<footer>").0.split_text("<section>").list()
+  after_form = after_header.cut_text("</form>").1 else after_header
+  if after_form != after_header { expect after_header.trim().starts_with("<main><form") }
+  sections = after_form.cut_text("<footer>").0.split_text("<section>").list()
   total = sections.size - 1
   expect texts_in(sections[0]).join("")
     == if total == 0 { "This route crosses no bridges." } else { "" }

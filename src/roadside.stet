@@ -8,8 +8,8 @@ import time
 import server/http { Anyone, Request, Response }
 import server/page
 import server/verbs { Verbs }
-import ./bridges { Bridge, Lanes, Miles }
-import ./lookups { Answer, Asked, Finding }
+import ./bridges { Bridge, Lanes, Miles, Road }
+import ./lookups { Answer, Asked, Finding, RoadKey }
 import ./permits { Permit }
 import ./state { database }
 import ./stretches { Conditions, Crossing, Stretch }
@@ -39,11 +39,11 @@ fn look_up(
 // The spot is read here, so that even one that isn't text can't hide the permit's status.
 fn show(_: Anyone, request: Request, number: Str, spot: http.Later<TypedSpot>) -> Response {
   as_printed = permits.as_printed(number)
-  asked = read_spot(spot) catch error.Error { status: 400, .. } { :unreadable }
+  asked = read_spot(spot) catch error.Error { status: 400, .. } { :unreadable(none) }
   now = Clock.now()
   response = database.read(request, state => match state.permits.get(as_printed) {
     some(permit) => {
-      is_refused = asked is :unreadable and permit.standing(now) is :in_force(_)
+      is_refused = asked is :unreadable(_) and permit.standing(now) is :in_force(_)
       page.html(if is_refused { 400 } else { 200 }, permit_page(as_printed, permit, asked, now))
     }
     none => page.html(404, missing_page())
@@ -87,14 +87,17 @@ fn permit_page(number: Str, permit: Permit, asked: Asked, now: Moment) -> Html {
 }
 
 fn main_for(number: Str, route: [Bridge], merged: [Stretch], asked: Asked) -> Html {
-  has_roads = route.any(bridge => bridge.place is not none)
+  roads = lookups.roads_of(route)
+  has_roads = not roads.is_empty()
+  form = spot_form(number, roads, asked.road())
   link = whole_route_link(number)
   match asked {
+    :whole_route if has_roads => "{form}{stretch_sections(merged)}"
     :whole_route => stretch_sections(merged)
-    :spot(spot) if has_roads => "{finding_sections(merged, lookups.find(route, spot))}{link}"
+    :spot(spot) if has_roads => "{finding_sections(merged, lookups.find(route, spot))}{form}{link}"
     :spot(_) => "{no_mileposts}{stretch_sections(merged)}"
-    :unreadable if has_roads => "{what_to_type}{link}"
-    :unreadable => "{no_mileposts}{what_to_type}{link}"
+    :unreadable(_) if has_roads => "{what_to_type}{form}{link}"
+    :unreadable(_) => "{no_mileposts}{what_to_type}{form}{link}"
   }
 }
 
@@ -143,16 +146,24 @@ fn ended_page(status: Str, number: Str, ending: Str, now: Moment) -> Html {
   document("{status}: permit {number}", body)
 }
 
-const lookup_form: Html = """
-  <form action="/permits"><label for="number">Permit number</label>
-  <input id="number" name="number" required autocapitalize="characters" autocomplete="off" spellcheck="false">
-  <button>Show conditions</button></form>
+fn lookup_form(more_fields: Html) -> Html {
   """
+    <form action="/permits"><label for="number">Permit number</label>
+    <input id="number" name="number" required autocapitalize="characters" autocomplete="off" spellcheck="false">
+    {more_fields}<button>Show conditions</button></form>
+    """
+}
 
 fn lookup_page() -> Html {
+  spot_fields: Html = """
+    <label for="road">Road (optional)</label>{road_box}
+    <label for="milepost">Milepost (optional)</label>{milepost_box}
+
+    """
+
   document(
     "Permit conditions",
-    "<header><h1>Permit conditions</h1></header><main>{lookup_form}</main>",
+    "<header><h1>Permit conditions</h1></header><main>{lookup_form(spot_fields)}</main>",
   )
 }
 
@@ -162,7 +173,7 @@ fn missing_page() -> Html {
     "NOT FOUND",
     """
       <header><h1>NOT FOUND</h1><p>The permitting office has posted no permit with that number.</p></header>
-      <main>{lookup_form}</main>
+      <main>{lookup_form("")}</main>
       """,
   )
 }

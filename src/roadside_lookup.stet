@@ -8,6 +8,33 @@ const what_to_type: Html = """
   <p>Give both a road and a milepost. Type the milepost in digits, from 0 to 9999.999 with at most three decimals, as in 14.5.</p>
   """
 
+// The road that was asked for stays chosen, or an officer who only changed the milepost would get
+// the answers for the route's first road.
+fn spot_form(number: Str, roads: [Road], chosen: RoadKey?) -> Html {
+  options = roads.map(road => road_option(road, lookups.road_key(road) == chosen))
+  road_field: Html = if roads.is_empty() {
+    road_box
+  } else {
+    "<select id=\"road\" name=\"road\">{options}</select>"
+  }
+
+  """
+    <form action="/permits"><input type="hidden" name="number" value="{number}">
+    <label for="road">Road</label>{road_field}
+    <label for="milepost">Milepost</label>{milepost_box}
+    <button>Look up</button></form>
+    """
+}
+
+fn road_option(road: Str, is_chosen: Bool) -> Html {
+  "<option value=\"{road}\" selected={is_chosen}>{road}</option>"
+}
+
+const road_box: Html = `<input id="road" name="road" autocomplete="off" spellcheck="false">`
+
+const milepost_box: Html =
+  `<input id="milepost" name="milepost" inputmode="decimal" autocomplete="off">`
+
 fn whole_route_link(number: Str) -> Html {
   "<p><a href=\"/permits/{number}\">Show the whole route</a></p>"
 }

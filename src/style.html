@@ -14,5 +14,5 @@
   dd { margin: 0; font-size: 1.6rem; font-weight: bold; }
   ul { margin: 0; padding-left: 1.25rem; }
   form { display: grid; gap: 0.5rem; margin-top: 1rem; }
-  input, button { font: inherit; padding: 0.75rem; }
+  input, select, button { font: inherit; padding: 0.75rem; min-width: 0; }
 </style>
