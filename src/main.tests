@@ -1377,6 +1377,87 @@ test "the front page's form has an optional road and milepost" {
   })
 }
 
+// Returns the stretches on the route's whole page.
+fn post_and_read(
+  office: TestClient,
+  number: Str,
+  route: [model.PostedBridge],
+) -> List<model.ShownStretch> {
+  expect post_permit(office, number, json.encode(route)).status() == 201
+  shown = model.stretches_on(page_of(number).body)
+  model.expect_route(shown, route)
+  shown
+}
+
+fn expect_lookups(route: [model.PostedBridge], roads: [Str], mileposts: [Str]) {
+  shown = post_and_read(admin(), "OS-9", route)
+  form = "Road | {model.roads_to_offer(route).join(" | ")} | Milepost | Look up"
+  expect main_words(page_of("OS-9")).starts_with("{form} | Stretch 1 of ")
+  for road in roads {
+    for milepost in mileposts {
+      page = look_up(road, milepost)
+      answers = model.lookup_words(shown, road, milepost).join(" | ")
+      expect page.status() == 200
+        and main_words(page) == "{answers} | {form} | Show the whole route"
+    }
+  }
+}
+
+test "on any route, a lookup agrees with the whole page" (steps: model.Steps, road: model.Road) {
+  if steps.is_empty() { return }
+  with_server(() => {
+    route = model.route_from(model.RouteRecipe { steps, has_roads: true })
+
+    // 9.5 and 10.025 are halfway between two of the mileposts that a bridge may have.
+    mileposts = model.Milepost.all.map(it => it.text) + ["8", "9.5", "10.025", "10.5", "5000"]
+    expect_lookups(route, [road.spelling, steps[0].2.spelling], mileposts)
+  })
+}
+
+// Generated routes tend to be short, and to change roads often.
+test "lookups agree with the whole page on a long route that doubles back" {
+  with_server(() => {
+    route = List.filled_by(120, i => model.PostedBridge {
+      name: "Creek {i}",
+      speed_mph: 1 + i / 3 * 5,
+      lanes: [1 + i / 7],
+      escorts: i / 11,
+      road: model.Road.all[i / 10 % 5].spelling,
+      milepost: json.Number.of("{(i % 23 - 11).abs() * 2}.5"),
+    })
+
+    mileposts = List.filled_by(50, i => "{i / 2}.{i % 2 * 5}")
+    expect_lookups(route, ["I80", "i-8"], mileposts.map(it => it[..]))
+  })
+}
+
+test "roads and mileposts never change a permit's stretches" (steps: model.Steps) {
+  with_server(() => {
+    office = admin()
+    for (number, has_roads) in [("OS-1", true), ("OS-2", false)] {
+      _ = post_and_read(office, number, model.route_from(model.RouteRecipe { steps, has_roads }))
+    }
+
+    rows = csv.rows(office.get("/stretches.csv").body, ',')[1..].map(row => row[1..9].join("|"))
+    expect rows[..rows.size / 2] == rows[rows.size / 2..]
+  })
+}
+
+test "a lookup during a revocation gives all its answers or none" {
+  with_server(() => {
+    office = admin()
+    expect post_permit(office, "OS-9", looping_route).status() == 201
+    before = look_up("I-80", "14.5").body
+    replies = simulate(only: [], () => tasks.map_index(3, caller => {
+      if caller == 0 { revoke(office, "OS-9") } else { page_of("OS-9?road=I-80&milepost=14.5") }
+    }))
+
+    after = look_up("I-80", "14.5")
+    expect replies[0].status() == 200 and words_on(after).starts_with("REVOKED")
+    for page in replies[1..] { expect page.body == before or page.body == after.body }
+  })
+}
+
 // There's only one office, so every "customer" here is the same one, and shares its permits.
 fn set_up_office(name: Str) -> Customer {
   office = admin()

@@ -49,7 +49,7 @@ pub table Milepost | text: Str {
   most             | "9999.999"
 }
 
-type Steps = List<(Difference, Naming, Road, Milepost)> where it.size <= 30
+pub type Steps = List<(Difference, Naming, Road, Milepost)> where it.size <= 30
 pub data RouteRecipe { steps: Steps, has_roads: Bool }
 
 pub fn route_from(recipe: RouteRecipe) -> List<PostedBridge> {
@@ -175,6 +175,65 @@ pub fn rows_matching(shown: [ShownStretch], number: Str, expires_at: Str) -> Lis
 // The rows below a sheet's header, without the marks that keep a spreadsheet from running a cell.
 pub fn rows_in(sheet: Str) -> List<Text> {
   csv.rows(sheet, ',')[1..].map(row => row.map(cell => csv.unescape_formula(cell)).join("|"))
+}
+
+fn thousandths(milepost: Str) -> Int {
+  (whole, decimals) = milepost.cut('.')
+  "{whole}{(decimals else "").pad_end(3, '0')}".to_int() else panic("a milepost isn't a number")
+}
+
+fn miles_away(distance: Int) -> Text {
+  if distance == 1_000 { return "1 mile away" }
+  if distance % 1_000 == 0 { return "{distance / 1_000} miles away" }
+  "{distance / 1_000}.{(distance % 1_000).zero_pad(3).trim_end_chars("0")} miles away"
+}
+
+// The words that a lookup needs above its form, to agree with the whole page.
+pub fn lookup_words(shown: [ShownStretch], road: Str, milepost: Str) -> List<Text> {
+  var described = List<Text>(), offsets = List<Int?>()
+  for index, stretch in shown {
+    ShownConditions { speed_mph, lanes, escorts } = stretch.conditions
+    rules = "Speed limit | {speed_mph} mph | Allowed lanes | {lanes} | Escorts | {escorts}"
+    for bridge in stretch.bridges {
+      label = "{bridge.name} ({bridge.road}, milepost {bridge.milepost})"
+      described.push("{label} | Stretch {index + 1} of {shown.size} | {rules}")
+      offset = thousandths(bridge.milepost) - thousandths(milepost)
+      offsets.push(if bare_road(bridge.road) == bare_road(road) { offset } else { none })
+    }
+  }
+
+  var words = List<Text>()
+  for i, offset in offsets {
+    if i > 0 and (offsets[i - 1], offset) is (some(behind), some(ahead)) and behind * ahead < 0 {
+      sides = "Behind the load: {described[i - 1]} | Ahead of the load: {described[i]}"
+      words.push("Between these bridges | {sides}")
+    }
+
+    if offset == 0 { words.push("At this bridge | {described[i]}") }
+  }
+
+  if words.size > 1 { words.insert(0, "The route passes here {words.size} times.") }
+  if words.size > 0 { return words }
+
+  least = offsets.filter_map(offset => offset?.abs()).min()
+    else return ["This permit lists no bridge on that road."]
+  for i, offset in offsets {
+    if offset?.abs() == least {
+      words.push("Nearest bridge on that road, {miles_away(least)} | {described[i]}")
+    }
+  }
+
+  words
+}
+
+pub fn roads_to_offer(route: [PostedBridge]) -> List<Text> {
+  var roads = List<Text>()
+  for bridge in route {
+    road = bridge.road else continue
+    if roads.all(earlier => bare_road(earlier) != bare_road(road)) { roads.push(road) }
+  }
+
+  roads
 }
 
 // Unicode's White_Space, and then its Default_Ignorable_Code_Point.
