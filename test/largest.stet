@@ -6,13 +6,18 @@ import ./support/built { start }
 
 const most_bridges = 5_000
 const longest_name = 200
+const longest_road = 40
 
-// No two neighbors match, and each character of a name takes 12 bytes of JSON.
+// No two neighbors match, no two bridges share a road, and each character of a name or a road takes
+// 12 bytes of JSON.
 fn largest_permit(number: Str, bridge_count: Int) -> List<u8> {
   name = `\ud83c\udf09`.repeat(longest_name)
   lanes = List.filled_by(32, i => "{i + 1}").join(",")
   route = List.filled_by(bridge_count, i => {
-    "\{\"name\":\"{name}\",\"speed_mph\":{200 - i % 2},\"lanes\":[{lanes}],\"escorts\":100}"
+    road = `\ud83c\udf09`.repeat(longest_road - 1)
+      + "\\u{(0xd840 + i / 1_000).hex(4)}\\u{(0xdc00 + i % 1_000).hex(4)}"
+    place = "\"road\":\"{road}\",\"milepost\":9999.999"
+    "\{\"name\":\"{name}\",{place},\"speed_mph\":{200 - i % 2},\"lanes\":[{lanes}],\"escorts\":100}"
   })
 
   concat([
@@ -41,6 +46,12 @@ fn main() {
   server = start()
   if officer.get("/permits/OS-1").text().count("<section>") != most_bridges {
     panic("the page lacks some stretches")
+  }
+
+  last_road = "🌉".repeat(longest_road - 1) + "\u{213e7}"
+  lookup = officer.get("/permits/OS-1?road={last_road}&milepost=9999.999").text()
+  if lookup.count("<option") != most_bridges or not lookup.contains("Stretch 5000 of 5000") {
+    panic("the lookup lacks some roads, or its answer")
   }
 
   if sheet_size(office) != 1 + most_bridges { panic("the sheet lacks some stretches") }

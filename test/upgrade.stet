@@ -23,6 +23,13 @@ fn check_old_permit(office: web.Client) {
     if not page.contains(part) { panic("the old permit's page has changed") }
   }
 
+  // The two pages may have been checked in different minutes.
+  lookup = copy built.officer().get("/permits/OS-1?road=I-80&milepost=12").text()
+  noted = page.replace("<main>", "<main><p>This permit has no mileposts.</p>")
+  if page.contains("<form") or lookup.cut_text("Checked at").0 != noted.cut_text("Checked at").0 {
+    panic("the old permit has a form, or a lookup isn't its whole page")
+  }
+
   rows = csv.rows(office.get("/stretches.csv").text(), ',').map(row => row.join("|"))
   if rows[1..] != [
     "OS-1|9999-12-31T23:59:59Z|1|\u{200b}|Mill \u{202e}08-I|2|45|1|0||||",

@@ -1,0 +1,48 @@
+// Looks up the places that have the most answers and the longest pages, in the built server.
+import exec
+import json
+import web
+import ./support/built
+
+const most_bridges = 5_000
+
+// A quote takes more of a page than any other character does.
+const name = "\"".repeat(200)
+const road = "\"".repeat(40)
+
+// Its mileposts are 1, 3, 1, 3 and so on.
+fn shuttling_permit() -> List<u8> {
+  lanes = List.filled_by(32, i => "{i + 1}").join(",")
+  route = List.filled_by(most_bridges, i => {
+    place = "\"road\":{json.quote(road)},\"milepost\":{1 + i % 2 * 2}"
+    "\{\"name\":{json.quote(name)},{place},\"speed_mph\":200,\"lanes\":[{lanes}],\"escorts\":100}"
+  })
+
+  concat([
+    "\{\"number\":\"OS-1\",\"expires_at\":\"9999-12-31T23:59:59Z\",\"route\":[{route.join(",")}]}",
+  ])
+}
+
+fn check_lookup(milepost: Int, start: Str, heading: Str, sections: Int, bridges: Int) {
+  path: Url = "/permits/OS-1?road={road}&milepost={milepost}"
+  page = copy built.officer().request(path, web.Request { max_body: 1 << 30 }).text()
+  if not page.contains("<main>{start}<section>")
+      or page.count("<section>") != sections
+      or page.count("<h2>{heading}</h2>") != sections
+      or page.count("<h3>") != bridges
+      or page.count("<p>Stretch 1 of 1</p>") != bridges {
+    panic("a lookup has the wrong answers")
+  }
+}
+
+fn main() {
+  var server = built.start()
+  _ = built.office().post("/permits", :bytes("application/json", shuttling_permit()))
+  _ = exec.stop(server, :kill, 0s)
+  server = built.start()
+
+  check_lookup(2, "<p>The route passes here 4999 times.</p>", "Between these bridges", 4_999, 9_998)
+  check_lookup(3, "<p>The route passes here 2500 times.</p>", "At this bridge", 2_500, 2_500)
+  check_lookup(5, "", "Nearest bridge on that road, 2 miles away", 2_500, 2_500)
+  if exec.stop(server, :term, 10s) is not :exited(0) { panic("the server didn't stop cleanly") }
+}
