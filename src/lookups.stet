@@ -1,6 +1,8 @@
 // Finds the bridges at or around the spot where an officer stands.
 must only panic explicitly
 
+part lookups_spec
+
 import unicode
 import ./bridges { Bridge, Milepost, Miles, Road }
 
@@ -63,18 +65,24 @@ pub type Answer = at(Size) | between(Size)
 pub type Finding = answers(List<Answer>) | nearest(List<Size>, Miles) | unlisted_road
 
 pub fn find(route: [Bridge], spot: Spot) -> Finding {
-  // A bridge on another road has none.
+  claim is_right_finding(result, route.map(bridge => milepost_on(spot.road, bridge)), spot.milepost)
+
   mileposts = route.map(bridge => milepost_on(spot.road, bridge))
   answers = answers_at(spot.milepost, mileposts)
   if answers.is_empty() { nearest_to(spot.milepost, mileposts) } else { :answers(answers) }
 }
 
 fn milepost_on(road: RoadKey, bridge: Bridge) -> Milepost? {
+  claim (result is not none) == (bridge.place is some(place) and road_key(place.road) == road)
+  claim result is none or result == bridge.place?.milepost
+
   place = try bridge.place
   if road_key(place.road) == road { place.milepost } else { none }
 }
 
 fn answers_at(here: Milepost, mileposts: [Milepost?]) -> List<Answer> {
+  claim are_all_answers(result, mileposts, here)
+
   var answers = List<Answer>()
   for index, on_road in mileposts {
     milepost = on_road else continue
@@ -90,6 +98,13 @@ fn answers_at(here: Milepost, mileposts: [Milepost?]) -> List<Answer> {
 }
 
 fn nearest_to(here: Milepost, mileposts: [Milepost?]) -> Finding {
+  claim match result {
+    :answers(_) => false
+    :nearest(indexes, distance) =>
+      indexes.size > 0 and are_all_nearest(indexes, distance, mileposts, here)
+    :unlisted_road => every milepost in mileposts { milepost is none }
+  }
+
   var nearest = List<Size>(), least: Miles = 0
   for index, on_road in mileposts {
     milepost = on_road else continue

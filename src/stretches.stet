@@ -72,6 +72,13 @@ pub data Crossing { bridge: Bridge, stretch_number: Int, conditions: Conditions 
 
 // There's one for each bridge of the route, in order.
 pub fn crossings(stretches: [Stretch]) -> List<Crossing> {
+  claim identical(result.map(it => it.bridge), stretches.flat_map(stretch => stretch.bridges))
+  claim result.map(it => it.stretch_number) == stretch_numbers(stretches, stretches.size)
+  claim every crossing in result {
+    1 <= crossing.stretch_number <= stretches.size
+      and identical(crossing.conditions, stretches[crossing.stretch_number - 1].conditions)
+  }
+
   var all = List<Crossing>()
   for index, stretch in stretches {
     all.append(stretch.bridges.map(bridge => Crossing {
@@ -82,6 +89,12 @@ pub fn crossings(stretches: [Stretch]) -> List<Crossing> {
   }
 
   all
+}
+
+// Each of the first stretches' numbers, once for each of its bridges.
+spec fn stretch_numbers(stretches: [Stretch], count: Int) -> [Int] {
+  if not (1 <= count <= stretches.size) { return [] }
+  stretch_numbers(stretches, count - 1) + stretches[count - 1].bridges.map(_ => count)
 }
 
 pub spec fn are_right_for(stretches: [Stretch], route: [Bridge]) -> Bool {
