@@ -21,8 +21,13 @@ pub fn road_key(road: Str) -> RoadKey {
 
 // Each road once, in route order, as it's first spelled.
 pub fn roads_of(route: [Bridge]) -> List<Road> {
+  claim result.is_empty() == route.all(bridge => bridge.place is none)
+
   var seen = Set<RoadKey>(), roads = List<Road>()
-  for bridge in route {
+  for done, bridge in route {
+    invariant roads.is_empty() == route[..done].all(it => it.place is none)
+    invariant seen.size == roads.size
+
     place = bridge.place else continue
     if seen.add(road_key(place.road)) { roads.push(place.road) }
   }

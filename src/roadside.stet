@@ -87,6 +87,8 @@ fn permit_page(number: Str, permit: Permit, asked: Asked, now: Moment) -> Html {
 }
 
 fn main_for(number: Str, route: [Bridge], merged: [Stretch], asked: Asked) -> Html {
+  claim result.text() == main_text(number, route, merged, asked)
+
   roads = lookups.roads_of(route)
   has_roads = not roads.is_empty()
   form = spot_form(number, roads, asked.road())

@@ -40,6 +40,8 @@ fn whole_route_link(number: Str) -> Html {
 }
 
 fn finding_sections(merged: [Stretch], finding: Finding) -> Html {
+  claim result.text() == finding_text(finding, stretches.crossings(merged), merged.size)
+
   crossings = stretches.crossings(merged)
   match finding {
     :answers(answers) => answer_sections(answers, crossings, merged.size)
@@ -49,16 +51,26 @@ fn finding_sections(merged: [Stretch], finding: Finding) -> Html {
 }
 
 fn answer_sections(answers: [Answer], crossings: [Crossing], total: Int) -> Html {
+  claim result.text() == passes_text(answers.size) + answers_text(answers, crossings, total)
+
   var sections: Html = ""
   if answers.size > 1 {
     sections.add("<p>The route passes here {answers.size} times.</p>")
   }
 
-  for answer in answers { sections.add(answer_section(answer, crossings, total)) }
+  for done, answer in answers {
+    invariant sections.text()
+      == passes_text(answers.size) + answers_text(answers[..done], crossings, total)
+
+    sections.add(answer_section(answer, crossings, total))
+  }
+
   sections
 }
 
 fn answer_section(answer: Answer, crossings: [Crossing], total: Int) -> Html {
+  claim result.text() == answer_text(answer, crossings, total)
+
   match answer {
     :at(index) =>
       "<section><h2>At this bridge</h2>{bridge_block("", crossings[index], total)}</section>"
@@ -71,17 +83,29 @@ fn answer_section(answer: Answer, crossings: [Crossing], total: Int) -> Html {
 }
 
 fn nearest_sections(indexes: [Size], distance: Miles, crossings: [Crossing], total: Int) -> Html {
-  unit = if distance == 1 { "mile" } else { "miles" }
-  heading: Html = "<h2>Nearest bridge on that road, {bridges.miles_text(distance)} {unit} away</h2>"
+  claim result.text() == nearest_text(indexes, distance, crossings, total)
+
   var sections: Html = ""
-  for index in indexes {
-    sections.add("<section>{heading}{bridge_block("", crossings[index], total)}</section>")
+  for done, index in indexes {
+    invariant sections.text() == nearest_text(indexes[..done], distance, crossings, total)
+
+    sections.add(nearest_section(index, distance, crossings, total))
   }
 
   sections
 }
 
+fn nearest_section(index: Size, distance: Miles, crossings: [Crossing], total: Int) -> Html {
+  claim result.text() == one_nearest_text(index, distance, crossings, total)
+
+  unit: Html = if distance == 1 { "mile" } else { "miles" }
+  heading: Html = "<h2>Nearest bridge on that road, {bridges.miles_text(distance)} {unit} away</h2>"
+  "<section>{heading}{bridge_block("", crossings[index], total)}</section>"
+}
+
 fn bridge_block(side: Str, crossing: Crossing, total: Int) -> Html {
+  claim result.text() == block_text(side, crossing, total)
+
   """
     <h3>{side}{label(crossing.bridge)}</h3><p>Stretch {crossing.stretch_number} of {total}</p><dl>
     {condition_rows(crossing.conditions)}</dl>

@@ -42,6 +42,26 @@ spec fn in_force_footer(now: Moment) -> [u8] {
   "<footer>" + lane_note + checked_at(now).text() + "</footer>"
 }
 
+// The form, the link and the instructions are only tested.
+spec fn main_text(number: Str, route: [Bridge], merged: [Stretch], asked: Asked) -> [u8] {
+  has_roads = route.any(bridge => bridge.place is not none)
+  form = spot_form(number, lookups.roads_of(route), asked.road()).text()
+  link = whole_route_link(number).text()
+  note: [u8] = if has_roads { "" } else { "<p>This permit has no mileposts.</p>" }
+  match asked {
+    :whole_route => (if has_roads { form } else { "" }) + stretches_text(merged)
+    :spot(spot) if has_roads => finding_text(
+      lookups.find(route, spot),
+      stretches.crossings(merged),
+      merged.size,
+    )
+      + form
+      + link
+    :spot(_) => note + stretches_text(merged)
+    :unreadable(_) => note + what_to_type.text() + form + link
+  }
+}
+
 spec fn stretches_text(merged: [Stretch]) -> [u8] {
   if merged.size == 0 { return "<p>This route crosses no bridges.</p>" }
   first_sections(merged, merged.size)
@@ -100,4 +120,80 @@ pub proof fn each_bridge_reads_its_own(merged: [Stretch], route: [Bridge], i: Si
     == conditions_text(bridge.speed_mph, bridge.lanes, bridge.escorts)
 
   stretches.same_lanes_read_alike(shown.lanes, bridge.lanes)
+}
+
+spec fn finding_text(finding: Finding, crossings: [Crossing], total: Int) -> [u8] {
+  match finding {
+    :answers(answers) => passes_text(answers.size) + answers_text(answers, crossings, total)
+    :nearest(indexes, distance) => nearest_text(indexes, distance, crossings, total)
+    :unlisted_road => "<p>This permit lists no bridge on that road.</p>"
+  }
+}
+
+spec fn passes_text(count: Int) -> [u8] {
+  if count > 1 {
+    "<p>The route passes here " + signed_decimal(count) + " times.</p>"
+  } else {
+    ""
+  }
+}
+
+spec fn answers_text(answers: [Answer], crossings: [Crossing], total: Int) -> [u8] {
+  answers.flat_map(answer => answer_text(answer, crossings, total))
+}
+
+spec fn answer_text(answer: Answer, crossings: [Crossing], total: Int) -> [u8] {
+  opaque
+  match answer {
+    :at(i) => titled("At this bridge", block_at("", crossings, i, total))
+    :between(i) => {
+      behind = block_at("Behind the load: ", crossings, i, total)
+      titled(
+        "Between these bridges",
+        behind + block_at("Ahead of the load: ", crossings, i + 1, total),
+      )
+    }
+  }
+}
+
+spec fn nearest_text(indexes: [Size], distance: Miles, crossings: [Crossing], total: Int) -> [u8] {
+  indexes.flat_map(i => one_nearest_text(i, distance, crossings, total))
+}
+
+spec fn one_nearest_text(i: Size, distance: Miles, crossings: [Crossing], total: Int) -> [u8] {
+  opaque
+  unit: [u8] = if distance == 1 { " mile" } else { " miles" }
+  title =
+    "Nearest bridge on that road, " + bridges.miles_text(distance).html_escaped() + unit + " away"
+  titled(title, block_at("", crossings, i, total))
+}
+
+spec fn titled(title: [u8], blocks: [u8]) -> [u8] {
+  "<section><h2>" + title + "</h2>" + blocks + "</section>"
+}
+
+spec fn block_at(side: Str, crossings: [Crossing], i: Int, total: Int) -> [u8] {
+  if 0 <= i < crossings.size { block_text(side, crossings[i], total) } else { [] }
+}
+
+spec fn block_text(side: Str, crossing: Crossing, total: Int) -> [u8] {
+  opaque
+  Crossing { bridge, stretch_number, conditions } = crossing
+  heading = "<h3>" + side.html_escaped() + label_text(bridge).html_escaped() + "</h3>"
+  stretch = "<p>Stretch " + signed_decimal(stretch_number) + " of " + signed_decimal(total) + "</p>"
+  rules = conditions_text(conditions.speed_mph, conditions.lanes, conditions.escorts)
+  heading + stretch + "<dl>\n" + rules + "</dl>"
+}
+
+// Whichever bridge a lookup shows, it's under its own conditions, and never a blend with another's.
+pub proof fn each_crossing_reads_its_own(merged: [Stretch], route: [Bridge], i: Size) {
+  require stretches.are_right_for(merged, route), i < route.size
+
+  spec shown = stretches.crossings(merged)[i]
+  claim identical(shown.bridge, route[i])
+  claim conditions_text(
+    shown.conditions.speed_mph, shown.conditions.lanes, shown.conditions.escorts,
+  ) == conditions_text(route[i].speed_mph, route[i].lanes, route[i].escorts)
+
+  stretches.same_lanes_read_alike(shown.conditions.lanes, route[i].lanes)
 }

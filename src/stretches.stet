@@ -77,6 +77,14 @@ pub fn crossings(stretches: [Stretch]) -> List<Crossing> {
   claim every crossing in result {
     1 <= crossing.stretch_number <= stretches.size
       and identical(crossing.conditions, stretches[crossing.stretch_number - 1].conditions)
+      and any bridge in stretches[crossing.stretch_number - 1].bridges {
+        identical(bridge, crossing.bridge)
+      }
+  }
+
+  claim result.size == 0 or result[0].stretch_number == 1
+  claim every i in 1..result.size {
+    0 <= result[i].stretch_number - result[i - 1].stretch_number <= 1
   }
 
   var all = List<Crossing>()
@@ -89,6 +97,26 @@ pub fn crossings(stretches: [Stretch]) -> List<Crossing> {
   }
 
   all
+}
+
+// A new stretch starts just where a bridge's conditions differ from the last one's, so roads and
+// mileposts have no say in it.
+pub proof fn only_conditions_divide(stretches: [Stretch], route: [Bridge], i: Size) {
+  require are_right_for(stretches, route), 1 <= i < route.size
+
+  spec all = crossings(stretches)
+  spec matches = conditions_of(route[i]) == conditions_of(route[i - 1])
+  claim all[i].stretch_number == all[i - 1].stretch_number + if matches { 0 } else { 1 }
+
+  prove identical(all[i].bridge, route[i]) and identical(all[i - 1].bridge, route[i - 1])
+  prove all[i].conditions == conditions_of(route[i])
+  prove all[i - 1].conditions == conditions_of(route[i - 1])
+  prove (all[i].conditions == all[i - 1].conditions)
+    == (all[i].stretch_number == all[i - 1].stretch_number)
+}
+
+spec fn conditions_of(bridge: Bridge) -> Conditions {
+  Conditions { speed_mph: bridge.speed_mph, lanes: bridge.lanes, escorts: bridge.escorts }
 }
 
 // Each of the first stretches' numbers, once for each of its bridges.
