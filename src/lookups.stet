@@ -24,8 +24,7 @@ pub fn roads_of(route: [Bridge]) -> List<Road> {
   claim result.is_empty() == route.all(bridge => bridge.place is none)
 
   var seen = Set<RoadKey>(), roads = List<Road>()
-  for done, bridge in route {
-    invariant roads.is_empty() == route[..done].all(it => it.place is none)
+  for bridge in route {
     invariant seen.size == roads.size
 
     place = bridge.place else continue

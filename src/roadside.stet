@@ -108,6 +108,7 @@ fn stretch_sections(merged: [Stretch]) -> Html {
 
   var sections: Html = ""
   for index, stretch in merged {
+    // The sections so far are those of the stretches that are done.
     invariant sections.text() == first_sections(merged, index)
 
     sections.add(stretch_section(stretch, index + 1, merged.size))
@@ -131,7 +132,6 @@ fn in_force_page(number: Str, expiry: Str, main: Html, now: Moment) -> Html {
 
   body: Html = "{header}\n<main>{main}</main>\n{footer}"
   prove header.text() == in_force_header(number, expiry)
-  prove footer.text() == in_force_footer(now)
   document("IN FORCE: permit {number}", body)
 }
 

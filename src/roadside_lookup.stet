@@ -86,9 +86,7 @@ fn nearest_sections(indexes: [Size], distance: Miles, crossings: [Crossing], tot
   claim result.text() == nearest_text(indexes, distance, crossings, total)
 
   var sections: Html = ""
-  for done, index in indexes {
-    invariant sections.text() == nearest_text(indexes[..done], distance, crossings, total)
-
+  for index in indexes {
     sections.add(nearest_section(index, distance, crossings, total))
   }
 

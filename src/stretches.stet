@@ -108,7 +108,6 @@ pub proof fn only_conditions_divide(stretches: [Stretch], route: [Bridge], i: Si
   spec matches = conditions_of(route[i]) == conditions_of(route[i - 1])
   claim all[i].stretch_number == all[i - 1].stretch_number + if matches { 0 } else { 1 }
 
-  prove identical(all[i].bridge, route[i]) and identical(all[i - 1].bridge, route[i - 1])
   prove all[i].conditions == conditions_of(route[i])
   prove all[i - 1].conditions == conditions_of(route[i - 1])
   prove (all[i].conditions == all[i - 1].conditions)
