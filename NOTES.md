@@ -1,8 +1,7 @@
 # Notes
 
 ## Open questions
-- **Do invisible marks make two roads different?** The ticket names only case, spaces and hyphens. Invisible marks are ignored too, as spaces are, since an officer can't see or type one, and a lookup would miss the bridges whose road was pasted with one. So a road of only hyphens, spaces and invisible marks gets 400.
-- **What should a permit without roads give for a place that can't be read?** The ticket has both "400" and "its whole page". It gets the 400 page, which also says that the permit has no mileposts and links to the whole route. The form there has a box for the road, since there are none to offer.
+- **What should the "Looked up" line call a road that the permit doesn't list?** The ticket wants the line on every lookup that gets 200, but rule 15 forbids repeating a typed road, since a made-up link could then put any words under the IN FORCE banner. Rule 15 is kept, so the line reads "Looked up: the road that was typed, milepost 12". The same goes for a permit without roads. A printout of those pages doesn't say which road it was.
 
 ## Rules that must always hold
 1. Every bridge on the route is in exactly one stretch, and the stretches keep the route's order.
@@ -20,6 +19,7 @@
 13. A lookup leaves out no answer, and gives each bridge the stretch number and conditions that the whole page gives it. Two stretches' conditions are never blended.
 14. Roads and mileposts never change a permit's stretches.
 15. No page repeats a typed road, or says that a load is on or off its route.
+16. A lookup's "Looked up" line and its milepost box give exactly the milepost that the answers were found for.
 
 ## Other rules
 - Bridges match only when their speed, lanes and escorts are all the same.
@@ -31,7 +31,7 @@
 - A route has at most 5,000 bridges. Each has a name of up to 200 characters, a speed of 1 to 200 mph, at least one lane from 1 to 32, and 0 to 100 escorts. A missing or unknown field gets 400, so no condition is silently dropped.
 - A post gets 400, which says which bridge it is, if a name has nothing but spaces and invisible marks (Unicode's default-ignorable characters), has a control character other than a tab, a line feed or a carriage return, or has a mark that forces the text's direction (U+202A to U+202E, or U+2066 to U+2069). Other names are stored as posted, in any script.
 - Either every bridge of a permit has a `road` and a `milepost`, or none has either. Otherwise the post gets 400, which names the first one that's missing. A null counts as missing.
-- A road has up to 40 characters, must be readable as a name must, can't be just spaces and hyphens, and is stored as posted.
+- A road has up to 40 characters, must be readable as a name must, can't be just spaces, hyphens and invisible marks, and is stored as posted.
 - Two roads are the same if they differ only in the case of A to Z, in spaces and invisible marks, or in plain or typeset hyphens. The typeset ones are U+2010 to U+2013 and U+2212, as in a permit's number.
 - A milepost is a number from 0 to 9999.999 with at most three decimals, not counting trailing zeros. It's exact, and is shown without trailing zeros. Mileposts may rise, fall or repeat along a route.
 - The order of a bridge's lanes makes no difference, and a lane that's listed twice gets 400.
@@ -43,9 +43,11 @@
 - The NOT FOUND page never repeats what was typed.
 - The page gives each bridge's road and milepost beside its name, in its stretch's list, or in the heading if it's alone. If the permit has roads, a form above the stretches offers each once, in route order, as first spelled.
 - A lookup's answers are "At" each bridge on that road at exactly that milepost, and "Between" each two consecutive bridges on that road whose mileposts it's strictly between. They're in route order, and each counts as one time that the route passes here, even if two neighbors share a milepost.
-- With no answer, a lookup shows the "Nearest" bridge on that road and all that tie with it, or says that the permit lists no bridge on that road. A permit without roads gives its whole page, and says that it has no mileposts. All of those get 200.
-- After a lookup, the form has that road chosen, if the permit lists it.
+- With no answer, a lookup shows the "Nearest" bridge on that road and all that tie with it, or says that the permit lists no bridge on that road. A permit without roads gives its whole page, which has no form, and says that it has no mileposts. All of those get 200.
+- A lookup that gets 200 on a permit in force has one line straight after the banner, as in "Looked up: I-80, milepost 12". The road is spelled as the permit first spells it, and is "the road that was typed" if the permit doesn't list it. The milepost is shown as a bridge's is.
+- After a lookup, the form has that road chosen, if the permit lists it, and the line's milepost in its box. The box is empty on every other page.
 - A typed milepost is the digits 0 to 9 with at most one point, as in 12, 012.50, .5 or 12., and spaces or invisible marks around it are ignored. With both fields blank or absent, the page is the whole route. With only one, any other milepost, or a field that's sent twice or isn't text, a permit in force gets a 400 page that says what to type.
+- A permit without roads gets that 400 page too. It also says that the permit has no mileposts and links to the whole route, and its form has a box for the road.
 - A revoked, expired or unknown permit's page is the same whatever place is asked.
 - The page and the sheet list a stretch's lanes in the order of their numbers.
 - The sheet shows the permits as they were when its download began. It has a row for each stretch, by permit number and then along the route. A cell that a spreadsheet would run, or read as another number, a date or a time, starts with a '. Only English names of months are looked for, as in MAR-12.
