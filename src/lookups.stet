@@ -34,6 +34,12 @@ pub fn roads_of(route: [Bridge]) -> List<Road> {
   roads
 }
 
+// That road as the route first spells it, if it has a bridge there.
+pub fn spelling_of(route: [Bridge], road: RoadKey) -> Road? {
+  first = try route.first_where(bridge => milepost_on(road, bridge) is not none)
+  first.place?.road
+}
+
 pub data Spot { road: RoadKey, milepost: Milepost }
 
 pub type Asked = whole_route | spot(Spot) | unreadable(RoadKey?)

@@ -1191,17 +1191,17 @@ fn ask(number: Str, query: Str) -> Reply {
 
 const after_answers = form_words + " | Show the whole route"
 
-fn expect_answers(road: Str, milepost: Str, parts: [Str]) {
+fn expect_answers(road: Str, milepost: Str, place: Str, parts: [Str]) {
   page = look_up(road, milepost)
   expect page.status() == 200
-  expect main_words(page) == "{parts.join(" | ")} | {after_answers}"
+  expect main_words(page) == "Looked up: {place} | {parts.join(" | ")} | {after_answers}"
   expect page.body.contains(`<a href="/permits/OS-9">`)
 }
 
 test "a lookup between two bridges gives each its own stretch, and names no others" {
   with_server(() => {
     expect post_permit(admin(), "OS-9", looping_route).status() == 201
-    expect_answers("i80", "12", [
+    expect_answers(each("I-80", "i80"), "12", "I-80, milepost 12", [
       "Between these bridges",
       "Behind the load: Mill (I-80, milepost 10) | Stretch 1 of 4",
       fast,
@@ -1209,20 +1209,22 @@ test "a lookup between two bridges gives each its own stretch, and names no othe
       fast,
     ])
 
-    expect_answers("US-6", " 84 ", [
-      "Between these bridges",
-      "Behind the load: Oak (US-6, milepost 88) | Stretch 2 of 4",
-      slow,
-      "Ahead of the load: Ash (US-6, milepost 80) | Stretch 3 of 4",
-      medium,
-    ])
+    for (typed, shown) in [(" 84 ", "84"), ("084.50", "84.5"), ("81", "81"), ("87.", "87")] {
+      expect_answers("US-6", typed, "US-6, milepost {shown}", [
+        "Between these bridges",
+        "Behind the load: Oak (US-6, milepost 88) | Stretch 2 of 4",
+        slow,
+        "Ahead of the load: Ash (US-6, milepost 80) | Stretch 3 of 4",
+        medium,
+      ])
+    }
   })
 }
 
 test "a lookup says how many times the route passes, and gives each in order" {
   with_server(() => {
     expect post_permit(admin(), "OS-9", looping_route).status() == 201
-    expect_answers("I-80", "14.5", [
+    expect_answers("I-80", "14.5", "I-80, milepost 14.5", [
       "The route passes here 2 times.",
       "At this bridge | Elm (I-80, milepost 14.5) | Stretch 1 of 4",
       fast,
@@ -1233,7 +1235,7 @@ test "a lookup says how many times the route passes, and gives each in order" {
       fast,
     ])
 
-    expect_answers("I-80", "20.250", [
+    expect_answers("I-80", "20.250", "I-80, milepost 20.25", [
       "The route passes here 2 times.",
       "At this bridge | Green (I-80, milepost 20.25) | Stretch 2 of 4",
       slow,
@@ -1246,17 +1248,24 @@ test "a lookup says how many times the route passes, and gives each in order" {
 test "a lookup with no answer gives the nearest bridges on that road" {
   with_server(() => {
     expect post_permit(admin(), "OS-9", looping_route).status() == 201
-    expect_answers("I-80", "25", [
-      "Nearest bridge on that road, 4.75 miles away",
-      "Green (I-80, milepost 20.25) | Stretch 2 of 4",
-      slow,
-      "Nearest bridge on that road, 4.75 miles away",
-      "Green West (i 80, milepost 20.25) | Stretch 3 of 4",
-      medium,
-    ])
+    for (milepost, distance) in [("25", "4.75 miles"), ("145", "124.75 miles")] {
+      expect_answers("I-80", milepost, "I-80, milepost {milepost}", [
+        "Nearest bridge on that road, {distance} away",
+        "Green (I-80, milepost 20.25) | Stretch 2 of 4",
+        slow,
+        "Nearest bridge on that road, {distance} away",
+        "Green West (i 80, milepost 20.25) | Stretch 3 of 4",
+        medium,
+      ])
+    }
 
-    for (milepost, distance) in [("79.9", "0.1 miles"), ("79", "1 mile"), ("0", "80 miles")] {
-      expect_answers("US-6", milepost, [
+    for (typed, shown, distance) in [
+      ("79.9", "79.9", "0.1 miles"),
+      ("79", "79", "1 mile"),
+      ("0", "0", "80 miles"),
+      (".5", "0.5", "79.5 miles"),
+    ] {
+      expect_answers("US-6", typed, "US-6, milepost {shown}", [
         "Nearest bridge on that road, {distance} away",
         "Ash (US-6, milepost 80) | Stretch 3 of 4",
         medium,
@@ -1269,12 +1278,35 @@ test "a road that the permit doesn't list is never repeated" {
   with_server(() => {
     expect post_permit(admin(), "OS-9", looping_route).status() == 201
     for road in ["Call 555-0100", "I-8", "I-800", "-", `"><h1>REVOKED`, "9".repeat(3_000)] {
-      expect_answers(road, "5", ["This permit lists no bridge on that road."])
+      expect_answers(road, "5", "the road that was typed, milepost 5", [
+        "This permit lists no bridge on that road.",
+      ])
+
       expect look_up(road, "5").body == look_up("Z", "5").body
       expect look_up(road, "abc").body == look_up("Z", "abc").body
     }
 
     expect not look_up("Call 555-0100", "5").contains("555-0100")
+  })
+}
+
+test "a lookup's line spells the road as the permit first does, and never as it was typed" {
+  with_server(() => {
+    expect post_permit(admin(), "OS-9", looping_route).status() == 201
+
+    // The second is how a later bridge spells it.
+    for road in ["i80", "i 80", "I - 8 - 0", "\u{202e}I\u{2011}80"] {
+      expect look_up(road, "20.25").body == look_up("I-80", "20.25").body
+    }
+  })
+}
+
+test "a road can't add markup to a lookup's line" {
+  with_server(() => {
+    expect post_permit(admin(), "OS-12", "[{bridge_at("A&B <Loop>", "0")}]").status() == 201
+    page = look_up("A&B <Loop>", "0", "OS-12")
+    expect page.status() == 200
+    expect page.body.contains("<main><p>Looked up: A&amp;B &lt;Loop&gt;, milepost 0</p><section>")
   })
 }
 
@@ -1316,6 +1348,7 @@ test "a revoked, expired or unknown permit's page is the same whatever place is 
       plain = page_of(number)
       expect words_on(plain).starts_with(standing)
       expect not plain.contains("I-80") and not plain.contains("Mill")
+      expect not plain.contains("Looked up")
       for query in unreadable_queries + ["road=I-80&milepost=12"] {
         page = ask(number, query)
         expect page.status() == status and page.body == plain.body
@@ -1329,7 +1362,9 @@ test "a permit without roads gives its whole page, and says that it has no milep
     expect post_permit(admin(), "OS-9", each(sample_route, "[]")).status() == 201
     whole = main_words(page_of("OS-9"))
     page = look_up("I-80", "12")
-    expect page.status() == 200 and main_words(page) == "This permit has no mileposts. | {whole}"
+    line = "Looked up: the road that was typed, milepost 12"
+    expect page.status() == 200
+      and main_words(page) == "{line} | This permit has no mileposts. | {whole}"
 
     refused = look_up("I-80", "abc")
     expect refused.status() == 400
@@ -1396,9 +1431,10 @@ fn expect_lookups(route: [model.PostedBridge], roads: [Str], mileposts: [Str]) {
   for road in roads {
     for milepost in mileposts {
       page = look_up(road, milepost)
+      place = model.place_looked_up(route, road, milepost)
       answers = model.lookup_words(shown, road, milepost).join(" | ")
       expect page.status() == 200
-        and main_words(page) == "{answers} | {form} | Show the whole route"
+        and main_words(page) == "Looked up: {place} | {answers} | {form} | Show the whole route"
     }
   }
 }

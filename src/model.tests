@@ -182,13 +182,28 @@ fn thousandths(milepost: Str) -> Int {
   "{whole}{(decimals else "").pad_end(3, '0')}".to_int() else panic("a milepost isn't a number")
 }
 
-fn miles_away(distance: Int) -> Text {
-  if distance == 1_000 { return "1 mile away" }
-  if distance % 1_000 == 0 { return "{distance / 1_000} miles away" }
-  "{distance / 1_000}.{(distance % 1_000).zero_pad(3).trim_end_chars("0")} miles away"
+pub fn in_miles(count: Int) -> Text {
+  if count % 1_000 == 0 { return "{count / 1_000}" }
+  "{count / 1_000}.{(count % 1_000).zero_pad(3).trim_end_chars("0")}"
 }
 
-// The words that a lookup needs above its form, to agree with the whole page.
+fn miles_away(distance: Int) -> Text {
+  if distance == 1_000 { "1 mile away" } else { "{in_miles(distance)} miles away" }
+}
+
+pub fn shown_milepost(typed: Str) -> Text { in_miles(thousandths(typed)) }
+
+// The place that a lookup's page has to say it's for.
+pub fn place_looked_up(route: [PostedBridge], road: Str, milepost: Str) -> Text {
+  var name = "the road that was typed"
+  for offered in roads_to_offer(route) {
+    if bare_road(offered) == bare_road(road) { name = offered }
+  }
+
+  "{name}, milepost {shown_milepost(milepost)}"
+}
+
+// The words that a lookup's answers need, to agree with the whole page.
 pub fn lookup_words(shown: [ShownStretch], road: Str, milepost: Str) -> List<Text> {
   var described = List<Text>(), offsets = List<Int?>()
   for index, stretch in shown {

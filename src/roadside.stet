@@ -9,7 +9,7 @@ import server/http { Anyone, Request, Response }
 import server/page
 import server/verbs { Verbs }
 import ./bridges { Bridge, Lanes, Miles, Road }
-import ./lookups { Answer, Asked, Finding, RoadKey }
+import ./lookups { Answer, Asked, Finding, RoadKey, Spot }
 import ./permits { Permit }
 import ./state { database }
 import ./stretches { Conditions, Crossing, Stretch }
@@ -96,8 +96,11 @@ fn main_for(number: Str, route: [Bridge], merged: [Stretch], asked: Asked) -> Ht
   match asked {
     :whole_route if has_roads => "{form}{stretch_sections(merged)}"
     :whole_route => stretch_sections(merged)
-    :spot(spot) if has_roads => "{finding_sections(merged, lookups.find(route, spot))}{form}{link}"
-    :spot(_) => "{no_mileposts}{stretch_sections(merged)}"
+    :spot(spot) if has_roads => {
+      found = finding_sections(merged, lookups.find(route, spot))
+      "{looked_up_line(route, spot)}{found}{form}{link}"
+    }
+    :spot(spot) => "{looked_up_line(route, spot)}{no_mileposts}{stretch_sections(merged)}"
     :unreadable(_) if has_roads => "{what_to_type}{form}{link}"
     :unreadable(_) => "{no_mileposts}{what_to_type}{form}{link}"
   }

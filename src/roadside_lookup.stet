@@ -8,6 +8,14 @@ const what_to_type: Html = """
   <p>Give both a road and a milepost. Type the milepost in digits, from 0 to 9999.999 with at most three decimals, as in 14.5.</p>
   """
 
+// The road's name comes only from the permit, or a made-up link could put any words on the page.
+fn looked_up_line(route: [Bridge], spot: Spot) -> Html {
+  claim result.text() == looked_up_text(route, spot)
+
+  road = lookups.spelling_of(route, spot.road) else "the road that was typed"
+  "<p>Looked up: {road}, milepost {bridges.miles_text(spot.milepost)}</p>"
+}
+
 // The road that was asked for stays chosen, or an officer who only changed the milepost would get
 // the answers for the route's first road.
 fn spot_form(number: Str, roads: [Road], chosen: RoadKey?) -> Html {

@@ -50,16 +50,24 @@ spec fn main_text(number: Str, route: [Bridge], merged: [Stretch], asked: Asked)
   note: [u8] = if has_roads { "" } else { "<p>This permit has no mileposts.</p>" }
   match asked {
     :whole_route => (if has_roads { form } else { "" }) + stretches_text(merged)
-    :spot(spot) if has_roads => finding_text(
-      lookups.find(route, spot),
-      stretches.crossings(merged),
-      merged.size,
-    )
-      + form
-      + link
-    :spot(_) => note + stretches_text(merged)
+    :spot(spot) if has_roads => {
+      found = finding_text(lookups.find(route, spot), stretches.crossings(merged), merged.size)
+      looked_up_text(route, spot) + found + form + link
+    }
+    :spot(spot) => looked_up_text(route, spot) + note + stretches_text(merged)
     :unreadable(_) => note + what_to_type.text() + form + link
   }
+}
+
+spec fn looked_up_text(route: [Bridge], spot: Spot) -> [u8] {
+  opaque
+  road: [u8] = match lookups.spelling_of(route, spot.road) {
+    some(spelling) => spelling
+    none => "the road that was typed"
+  }
+
+  milepost = bridges.miles_text(spot.milepost)
+  "<p>Looked up: " + road.html_escaped() + ", milepost " + milepost.html_escaped() + "</p>"
 }
 
 spec fn stretches_text(merged: [Stretch]) -> [u8] {

@@ -26,7 +26,9 @@ fn shuttling_permit() -> List<u8> {
 fn check_lookup(milepost: Int, start: Str, heading: Str, sections: Int, bridges: Int) {
   path: Url = "/permits/OS-1?road={road}&milepost={milepost}"
   page = copy built.officer().request(path, web.Request { max_body: 1 << 30 }).text()
-  if not page.contains("<main>{start}<section>")
+  line = "<p>Looked up: {"&quot;".repeat(road.size)}, milepost {milepost}</p>"
+  if not page.contains("<main>{line}{start}<section>")
+      or page.count("Looked up") != 1
       or page.count("<section>") != sections
       or page.count("<h2>{heading}</h2>") != sections
       or page.count("<h3>") != bridges

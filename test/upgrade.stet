@@ -25,7 +25,8 @@ fn check_old_permit(office: web.Client) {
 
   // The two pages may have been checked in different minutes.
   lookup = copy built.officer().get("/permits/OS-1?road=I-80&milepost=12").text()
-  noted = page.replace("<main>", "<main><p>This permit has no mileposts.</p>")
+  line = "<p>Looked up: the road that was typed, milepost 12</p>"
+  noted = page.replace("<main>", "<main>{line}<p>This permit has no mileposts.</p>")
   if page.contains("<form") or lookup.cut_text("Checked at").0 != noted.cut_text("Checked at").0 {
     panic("the old permit has a form, or a lookup isn't its whole page")
   }
