@@ -79,3 +79,12 @@ test "any other milepost can't be read" {
     expect read_typed("A", typed) == :unreadable(road_key("A"))
   }
 }
+
+test "every milepost is shown exactly, and reads back as itself if it's typed" {
+  set_time_limit(120s)
+  for thousandths in 0..10_000_000 {
+    shown = bridges.miles_text(Miles.units(thousandths))
+    expect shown == model.in_miles(thousandths)
+    expect read_typed("A", shown) is :spot(read) and read.milepost.units == thousandths
+  }
+}

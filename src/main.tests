@@ -1307,6 +1307,7 @@ test "a road can't add markup to a lookup's line" {
     page = look_up("A&B <Loop>", "0", "OS-12")
     expect page.status() == 200
     expect page.body.contains("<main><p>Looked up: A&amp;B &lt;Loop&gt;, milepost 0</p><section>")
+    expect form_tags(page).last() == milepost_tag_holding("0")
   })
 }
 
@@ -1325,6 +1326,7 @@ test "a place that can't be read gets a page that says what to type" {
     for query in unreadable_queries {
       page = ask("OS-9", query)
       expect page.status() == 400 and main_words(page) == "{instructions} | {after_answers}"
+      expect form_tags(page).last() == milepost_tag
     }
 
     for query in ["", "road=&milepost=", "road=+&milepost=+", "road=", "other=%FF&%FF=1"] {
@@ -1381,15 +1383,21 @@ fn form_tags(page: Reply) -> List<Text> {
 
 const milepost_tag = `input id="milepost" name="milepost" inputmode="decimal" autocomplete="off"`
 
-test "a permit's form offers its roads, and keeps the one that was asked for" {
+fn milepost_tag_holding(milepost: Str) -> Text { "{milepost_tag} value=\"{milepost}\"" }
+
+test "a permit's form offers its roads, and keeps the place that was asked for" {
   with_server(() => {
     expect post_permit(admin(), "OS-9", looping_route).status() == 201
-    for (page, first, second) in [
-      (page_of("OS-9"), "", ""),
-      (look_up("i80", "12"), ` selected=""`, ""),
-      (look_up("us 6", "84"), "", ` selected=""`),
-      (look_up("us 6", "abc"), "", ` selected=""`),
-      (look_up("US-7", "84"), "", ""),
+    for (page, first, second, box) in [
+      (page_of("OS-9"), "", "", copy milepost_tag),
+      (look_up("", ""), "", "", copy milepost_tag),
+      (look_up("i80", "12"), ` selected=""`, "", milepost_tag_holding("12")),
+      (look_up("I-80", "145"), ` selected=""`, "", milepost_tag_holding("145")),
+      (look_up("us 6", "84"), "", ` selected=""`, milepost_tag_holding("84")),
+      (look_up("US-6", "084.50"), "", ` selected=""`, milepost_tag_holding("84.5")),
+      (look_up("US-6", ".5"), "", ` selected=""`, milepost_tag_holding("0.5")),
+      (look_up("us 6", "abc"), "", ` selected=""`, copy milepost_tag),
+      (look_up("US-7", "84"), "", "", milepost_tag_holding("84")),
     ] {
       expect form_tags(page) == [
         `form action="/permits"`,
@@ -1397,8 +1405,33 @@ test "a permit's form offers its roads, and keeps the one that was asked for" {
         `select id="road" name="road"`,
         "option value=\"I-80\"{first}",
         "option value=\"US-6\"{second}",
-        milepost_tag,
+        box,
       ]
+    }
+  })
+}
+
+// Sends the form on a lookup's page, which has to have a road chosen, without changing it.
+fn send_untouched(page: Reply) -> Reply {
+  fields = form_tags(page).filter(tag => tag.starts_with("input") or tag.ends_with(`selected=""`))
+  values = fields.map(tag => {
+    quoted = tag.cut_text(`value="`).1 else panic("a field is empty")
+    model.unescaped(quoted.cut('"').0)
+  })
+
+  [number, road, milepost] = values else panic("the form lacks a field")
+  look_up(road, milepost, number)
+}
+
+test "a lookup's form gives the same page if it's sent untouched" {
+  with_server(() => {
+    office = admin()
+    expect post_permit(office, "OS-9", looping_route).status() == 201
+    expect post_permit(office, "OS-12", "[{bridge_at("A&B <Loop>", "0")}]").status() == 201
+    milepost = each("084.50", ".5", "0", "100", "20.250", " 14.5\u{200b}", "9999.999")
+    for (number, road) in [("OS-9", "US-6"), ("OS-9", "i80"), ("OS-12", "A&B <Loop>")] {
+      page = look_up(road, milepost, number)
+      expect page.status() == 200 and send_untouched(page).body == page.body
     }
   })
 }
@@ -1435,6 +1468,7 @@ fn expect_lookups(route: [model.PostedBridge], roads: [Str], mileposts: [Str]) {
       answers = model.lookup_words(shown, road, milepost).join(" | ")
       expect page.status() == 200
         and main_words(page) == "Looked up: {place} | {answers} | {form} | Show the whole route"
+      expect form_tags(page).last() == milepost_tag_holding(model.shown_milepost(milepost))
     }
   }
 }

@@ -9,7 +9,7 @@ import server/http { Anyone, Request, Response }
 import server/page
 import server/verbs { Verbs }
 import ./bridges { Bridge, Lanes, Miles, Road }
-import ./lookups { Answer, Asked, Finding, RoadKey, Spot }
+import ./lookups { Answer, Asked, Finding, Spot }
 import ./permits { Permit }
 import ./state { database }
 import ./stretches { Conditions, Crossing, Stretch }
@@ -91,7 +91,7 @@ fn main_for(number: Str, route: [Bridge], merged: [Stretch], asked: Asked) -> Ht
 
   roads = lookups.roads_of(route)
   has_roads = not roads.is_empty()
-  form = spot_form(number, roads, asked.road())
+  form = spot_form(number, roads, asked)
   link = whole_route_link(number)
   match asked {
     :whole_route if has_roads => "{form}{stretch_sections(merged)}"
@@ -162,7 +162,7 @@ fn lookup_form(more_fields: Html) -> Html {
 fn lookup_page() -> Html {
   spot_fields: Html = """
     <label for="road">Road (optional)</label>{road_box}
-    <label for="milepost">Milepost (optional)</label>{milepost_box}
+    <label for="milepost">Milepost (optional)</label>{empty_milepost_box}
 
     """
 

@@ -18,7 +18,8 @@ fn looked_up_line(route: [Bridge], spot: Spot) -> Html {
 
 // The road that was asked for stays chosen, or an officer who only changed the milepost would get
 // the answers for the route's first road.
-fn spot_form(number: Str, roads: [Road], chosen: RoadKey?) -> Html {
+fn spot_form(number: Str, roads: [Road], asked: Asked) -> Html {
+  chosen = asked.road()
   options = roads.map(road => road_option(road, lookups.road_key(road) == chosen))
   road_field: Html = if roads.is_empty() {
     road_box
@@ -29,7 +30,7 @@ fn spot_form(number: Str, roads: [Road], chosen: RoadKey?) -> Html {
   """
     <form action="/permits"><input type="hidden" name="number" value="{number}">
     <label for="road">Road</label>{road_field}
-    <label for="milepost">Milepost</label>{milepost_box}
+    <label for="milepost">Milepost</label>{milepost_box(asked)}
     <button>Look up</button></form>
     """
 }
@@ -40,8 +41,16 @@ fn road_option(road: Str, is_chosen: Bool) -> Html {
 
 const road_box: Html = `<input id="road" name="road" autocomplete="off" spellcheck="false">`
 
-const milepost_box: Html =
+const empty_milepost_box: Html =
   `<input id="milepost" name="milepost" inputmode="decimal" autocomplete="off">`
+
+fn milepost_box(asked: Asked) -> Html {
+  :spot(spot) = asked else return empty_milepost_box
+  milepost = bridges.miles_text(spot.milepost)
+  """
+    <input id="milepost" name="milepost" inputmode="decimal" autocomplete="off" value="{milepost}">
+    """
+}
 
 fn whole_route_link(number: Str) -> Html {
   "<p><a href=\"/permits/{number}\">Show the whole route</a></p>"

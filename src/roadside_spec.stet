@@ -45,7 +45,7 @@ spec fn in_force_footer(now: Moment) -> [u8] {
 // The form, the link and the instructions are only tested.
 spec fn main_text(number: Str, route: [Bridge], merged: [Stretch], asked: Asked) -> [u8] {
   has_roads = route.any(bridge => bridge.place is not none)
-  form = spot_form(number, lookups.roads_of(route), asked.road()).text()
+  form = spot_form(number, lookups.roads_of(route), asked).text()
   link = whole_route_link(number).text()
   note: [u8] = if has_roads { "" } else { "<p>This permit has no mileposts.</p>" }
   match asked {

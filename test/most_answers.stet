@@ -29,6 +29,7 @@ fn check_lookup(milepost: Int, start: Str, heading: Str, sections: Int, bridges:
   line = "<p>Looked up: {"&quot;".repeat(road.size)}, milepost {milepost}</p>"
   if not page.contains("<main>{line}{start}<section>")
       or page.count("Looked up") != 1
+      or page.count(" value=\"{milepost}\">") != 1
       or page.count("<section>") != sections
       or page.count("<h2>{heading}</h2>") != sections
       or page.count("<h3>") != bridges
