@@ -36,6 +36,11 @@ pub fn roads_of(route: [Bridge]) -> List<Road> {
 
 // That road as the route first spells it, if it has a bridge there.
 pub fn spelling_of(route: [Bridge], road: RoadKey) -> Road? {
+  claim (result is none) == route.all(bridge => not is_on(road, bridge))
+  claim if route.find_where(bridge => is_on(road, bridge)) is some(i) {
+    result == route[i].place?.road
+  }
+
   first = try route.first_where(bridge => milepost_on(road, bridge) is not none)
   first.place?.road
 }

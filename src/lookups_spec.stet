@@ -67,3 +67,12 @@ spec fn are_all_nearest(
 
 // In thousandths of a mile.
 spec fn gap(a: Milepost, b: Milepost) -> Int { max(a.units - b.units, b.units - a.units) }
+
+spec fn is_on(road: RoadKey, bridge: Bridge) -> Bool {
+  bridge.place is some(place) and road_key(place.road) == road
+}
+
+// A page can't name a road and then say that it has no bridges, or give bridges and name no road.
+pub proof fn road_is_named_just_if_found(route: [Bridge], spot: Spot) {
+  claim (spelling_of(route, spot.road) is none) == (find(route, spot) is :unlisted_road)
+}

@@ -19,6 +19,8 @@ fn looked_up_line(route: [Bridge], spot: Spot) -> Html {
 // The road that was asked for stays chosen, or an officer who only changed the milepost would get
 // the answers for the route's first road.
 fn spot_form(number: Str, roads: [Road], asked: Asked) -> Html {
+  claim result.text().ends_with(form_ending(asked))
+
   chosen = asked.road()
   options = roads.map(road => road_option(road, lookups.road_key(road) == chosen))
   road_field: Html = if roads.is_empty() {
@@ -45,6 +47,8 @@ const empty_milepost_box: Html =
   `<input id="milepost" name="milepost" inputmode="decimal" autocomplete="off">`
 
 fn milepost_box(asked: Asked) -> Html {
+  claim result.text() == milepost_box_text(asked)
+
   :spot(spot) = asked else return empty_milepost_box
   milepost = bridges.miles_text(spot.milepost)
   """

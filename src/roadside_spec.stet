@@ -42,7 +42,7 @@ spec fn in_force_footer(now: Moment) -> [u8] {
   "<footer>" + lane_note + checked_at(now).text() + "</footer>"
 }
 
-// The form, the link and the instructions are only tested.
+// The link, the instructions and the form up to its milepost box are only tested.
 spec fn main_text(number: Str, route: [Bridge], merged: [Stretch], asked: Asked) -> [u8] {
   has_roads = route.any(bridge => bridge.place is not none)
   form = spot_form(number, lookups.roads_of(route), asked).text()
@@ -68,6 +68,16 @@ spec fn looked_up_text(route: [Bridge], spot: Spot) -> [u8] {
 
   milepost = bridges.miles_text(spot.milepost)
   "<p>Looked up: " + road.html_escaped() + ", milepost " + milepost.html_escaped() + "</p>"
+}
+
+spec fn form_ending(asked: Asked) -> [u8] {
+  milepost_box_text(asked) + "\n<button>Look up</button></form>"
+}
+
+spec fn milepost_box_text(asked: Asked) -> [u8] {
+  start = `<input id="milepost" name="milepost" inputmode="decimal" autocomplete="off"`
+  :spot(spot) = asked else return start + ">"
+  start + " value=\"" + bridges.miles_text(spot.milepost).html_escaped() + "\">"
 }
 
 spec fn stretches_text(merged: [Stretch]) -> [u8] {
