@@ -50,13 +50,16 @@ An officer gives a road and a milepost on the front page or on the permit's page
 
 For the permit above, that page says IN FORCE, and then:
 
+    Looked up: I-80, milepost 12
     Between these bridges
     Behind the load: Mill Creek (I-80, milepost 10)
     Stretch 1 of 2    Speed limit 45 mph    Allowed lanes 1 or 2    Escorts 0
     Ahead of the load: Elm Street (I-80, milepost 14.5)
     Stretch 1 of 2    Speed limit 45 mph    Allowed lanes 1 or 2    Escorts 0
 
-Milepost 14.5 is "At" Elm Street, and milepost 16 gives it as the "Nearest", 1.5 miles away. If the route passes a place more than once, the page says how many times, and gives each in order.
+Milepost 14.5 is "At" Elm Street, and milepost 16 gives it as the "Nearest", 1.5 miles away. If the route passes a place more than once, the page says how many times, and gives each in order. The form below the answers keeps the milepost, so that a slip can be corrected.
+
+The "Looked up" line spells the road as the permit does. If the permit doesn't list that road, it says "the road that was typed", so that a made-up link can't put its own words on the page.
 
 **A permit lists only bridges, so a lookup can't tell whether a load is on or off its route,** and no page says so. The route may leave a road between two of its bridges, go on past the last one, or use a road where it crosses none.
 
@@ -94,8 +97,9 @@ The proofs are about calls that return, and trust Stet's libraries for the store
 - Its title and its body both start with REVOKED, EXPIRED or IN FORCE, whichever is true. REVOKED wins over EXPIRED.
 - A revoked or expired permit's page is the same whatever its route is and whatever place is asked, so it shows none of its bridges, roads or conditions.
 - The whole page of a permit in force lists the stretches and no others. Each bridge is named in order, with any road and milepost, all escaped, in a stretch that shows its own speed, lanes and escorts. Lanes are in the order of their numbers.
-- A lookup's page gives just what was found, in that order, after the count if there are several answers. For a permit without roads, it says that there are no mileposts and lists the stretches.
-- What's in the form, the link to the whole route and the 400 page's instructions are only tested, and so are a milepost's and a distance's digits.
+- A lookup's page has the "Looked up" line straight after its banner. The line names the road as the permit first spells it, or names none if the permit has no bridge there. The line, and the form's milepost box if there's a form, give the milepost that was searched for.
+- After that line it gives just what was found, in that order, after the count if there are several answers. For a permit without roads, it says that there are no mileposts and lists the stretches.
+- The rest of the form, the link to the whole route and the 400 page's instructions are only tested, and so are a milepost's and a distance's digits.
 
 **The sheet** that's written for the stored permits and a given time
 - Once its ' marks are removed, it reads back as a header, and then a row for each stretch of each permit that's in force, by number and along the route. It has no other rows.
@@ -118,7 +122,8 @@ The proofs stop at the edges of a request. Generated routes, and generated runs 
 - Reading a posted permit, each limit from both sides, and that a valid post or revocation is accepted and saved.
 - Which names and roads count as readable, and which roads are the same. Every Unicode character is tried against a separate list.
 - Reading a typed road and milepost, and that one which can't be read gets 400 only while the permit is in force. Lookups on generated routes are compared with the whole page.
-- That the form offers each road once, and that no page repeats a typed road.
+- That each of the 10,000,000 mileposts is shown exactly, and reads back as itself if it's typed.
+- That the form offers each road once, that it gives the same page if it's sent untouched after a lookup on one of them, and that no page repeats a typed road.
 - That a request gets the page of the permit that it names, or the whole sheet, as of the current time, and that a page isn't cached.
 - How times are written, including "Checked at", and the rest of a revoked or expired page's words.
 - That a page's head has no stray words, that NOT FOUND doesn't repeat what was typed, and that a name or a road which a spreadsheet would run, or take for a date, is marked as text.
