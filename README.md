@@ -79,7 +79,9 @@ If the name isn't new, the password is missing or refused (as one is that's unde
 A backup from before the replacement has the earlier admins and keys, so after restoring one, start with the new name and password again.
 
 ## What's proved
-The proofs are about calls that return, and trust Stet's libraries for the store, HTTP, HTML and CSV.
+These rules are proved of the code that merges, searches, writes and saves. The proofs don't promise that a request gets an answer, and they trust Stet's libraries for the store, HTTP, HTML and CSV. Two things that the rules share are only tested:
+- Reading a request, and handing that code the right permit, place and time.
+- How a milepost, a distance or a time is written out, on a page or in the sheet.
 
 **Stretches**
 - Every bridge is in exactly one stretch, no stretch is empty, and the stretches keep the route's order.
@@ -89,21 +91,22 @@ The proofs are about calls that return, and trust Stet's libraries for the store
 - A permit counts as in force, with those stretches, exactly when it hasn't been revoked and its expiry hasn't come.
 
 **A lookup** of a given road and milepost. Which spellings are the same road is only tested.
-- It finds each bridge on that road at that milepost, and each two consecutive bridges on that road that it's strictly between. It finds no others, and they're in route order.
+- It finds each bridge on that road at that milepost, and each pair of bridges that the milepost is strictly between, if both are on that road and one comes straight after the other in the route. It finds no others, and they're in route order.
 - Only if there are none, it finds the nearest bridge on that road and all that tie with it, in route order, with the exact distance. It finds nothing only if that road has no bridges.
 - Each bridge has the number of the stretch that the whole page puts it in, and its own speed, lanes and escorts.
 
 **The page** that's written for a given permit, lookup and time
 - Its title and its body both start with REVOKED, EXPIRED or IN FORCE, whichever is true. REVOKED wins over EXPIRED.
 - A revoked or expired permit's page is the same whatever its route is and whatever place is asked, so it shows none of its bridges, roads or conditions.
-- The whole page of a permit in force lists the stretches and no others. Each bridge is named in order, with any road and milepost, all escaped, in a stretch that shows its own speed, lanes and escorts. Lanes are in the order of their numbers.
-- A lookup's page has the "Looked up" line straight after its banner. The line names the road as the permit first spells it, or names none if the permit has no bridge there. The line, and the form's milepost box if there's a form, give the milepost that was searched for.
-- After that line it gives just what was found, in that order, after the count if there are several answers. For a permit without roads, it says that there are no mileposts and lists the stretches.
-- The rest of the form, the link to the whole route and the 400 page's instructions are only tested, and so are a milepost's and a distance's digits.
+- The whole page of a permit in force lists the stretches and no others. Each bridge is named in order, with any road and milepost, under its own speed, lanes and escorts. Lanes are in the order of their numbers. A name or a road in that list can't add markup.
+- A lookup's page has the "Looked up" line straight after its banner. The line names the road as the permit first spells it, or names none if the permit doesn't list that road. The line, and the form's milepost box if there's a form, give the milepost that was searched for.
+- Next comes the number of answers, if there are several, and then just what the lookup found, in order. For a permit without roads, it says that there are no mileposts and lists the stretches.
+- The rest of the form, the link to the whole route and the 400 page's instructions are only tested.
 
 **The sheet** that's written for the stored permits and a given time
-- Once its ' marks are removed, it reads back as a header, and then a row for each stretch of each permit that's in force, by number and along the route. It has no other rows.
+- It has a header, and then a row for each stretch of each permit that's in force, by number and along the route. It has no other rows.
 - Those are the stretches that the page lists at that time, with the same first and last bridges, their roads and mileposts, speed, lanes and escorts.
+- A cell is exact, apart from any ' that's added to keep a spreadsheet from running or changing it. Which cells get a ' is only tested.
 
 **Saving**
 - A post saves just the number, route and expiry that were read from the request, unrevoked. A revocation only marks the named permit as revoked, and a second one keeps the first time.
@@ -111,7 +114,8 @@ The proofs are about calls that return, and trust Stet's libraries for the store
 - No route removes a permit, changes its route or expiry, or undoes a revocation. This is also checked on every write.
 
 **Access**
-- The routes that post, revoke and download, and the account routes other than logging in, all require a credential. The compiler keeps other modules from posting, revoking or building the sheet.
+- Posting, revoking, downloading the sheet and every account route but logging in need a session or a key. That a key can't manage accounts is only tested.
+- The compiler lets only the code for the office's routes post, revoke or build the sheet.
 
 ## What's checked at run time
 - A posted permit's limits, such as a speed of 1 to 200, and that its names and roads can be read, are checked as it's read. The function that saves a permit takes only such a route, in which every bridge has a road and a milepost or none has either.
