@@ -1,8 +1,5 @@
 # Notes
 
-## Open questions
-- **What should the "Looked up" line call a road that the permit doesn't list?** The ticket wants the line on every lookup that gets 200, but rule 15 forbids repeating a typed road, since a made-up link could then put any words under the IN FORCE banner. Rule 15 is kept, so the line reads "Looked up: the road that was typed, milepost 12". The same goes for a permit without roads. A printout of those pages doesn't say which road it was.
-
 ## Rules that must always hold
 1. Every bridge on the route is in exactly one stretch, and the stretches keep the route's order.
 2. A stretch is at least as strict as each of its bridges, and no driver is held to a stricter rule than the bridge has.
@@ -18,7 +15,7 @@
 12. Every permit that was ever accepted keeps its page, even if it would be refused today.
 13. A lookup leaves out no answer, and gives each bridge the stretch number and conditions that the whole page gives it. Two stretches' conditions are never blended.
 14. Roads and mileposts never change a permit's stretches.
-15. No page repeats a typed road, or says that a load is on or off its route.
+15. No page repeats a typed road, or says that a load is on or off its route. If the permit doesn't list the road, or has no roads, the "Looked up" line calls it "the road that was typed".
 16. A lookup's "Looked up" line and its milepost box give exactly the milepost that the answers were found for.
 
 ## Other rules
@@ -44,7 +41,7 @@
 - The page gives each bridge's road and milepost beside its name, in its stretch's list, or in the heading if it's alone. If the permit has roads, a form above the stretches offers each once, in route order, as first spelled.
 - A lookup's answers are "At" each bridge on that road at exactly that milepost, and "Between" each two consecutive bridges on that road whose mileposts it's strictly between. They're in route order, and each counts as one time that the route passes here, even if two neighbors share a milepost.
 - With no answer, a lookup shows the "Nearest" bridge on that road and all that tie with it, or says that the permit lists no bridge on that road. A permit without roads gives its whole page, which has no form, and says that it has no mileposts. All of those get 200.
-- A lookup that gets 200 on a permit in force has one line straight after the banner, as in "Looked up: I-80, milepost 12". The road is spelled as the permit first spells it, and is "the road that was typed" if the permit doesn't list it. The milepost is shown as a bridge's is.
+- A lookup that gets 200 on a permit in force has one line straight after the banner, as in "Looked up: I-80, milepost 12". The road is spelled as the permit first spells it. The milepost is shown as a bridge's is.
 - After a lookup, the form has that road chosen, if the permit lists it, and the line's milepost in its box. The box is empty on every other page.
 - A typed milepost is the digits 0 to 9 with at most one point, as in 12, 012.50, .5 or 12., and spaces or invisible marks around it are ignored. With both fields blank or absent, the page is the whole route. With only one, any other milepost, or a field that's sent twice or isn't text, a permit in force gets a 400 page that says what to type.
 - A permit without roads gets that 400 page too. It also says that the permit has no mileposts and links to the whole route, and its form has a box for the road.
