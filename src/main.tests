@@ -421,6 +421,42 @@ test "each revocation of a permit or a key is logged" {
   })
 }
 
+// The log's lines that say who posted or revoked a permit, each from the word "permit" on.
+fn credits_in_log(since: scenarios.Checkpoint) -> List<Text> {
+  since.log_lines().filter_map(line => line.cut_text("permit ").1.map(rest => "permit {rest}"))
+}
+
+test "the log names the key that posted a permit, but not for a repeat or a refusal" {
+  with_server(() => {
+    office = admin()
+    since = checkpoint()
+    key = new_key(office)
+    credit = "permit OS-666 was posted by key:{office.get("/keys").text_at("keys.0.id")}"
+    script = script_with(key).with_header("idempotency-key", "k")
+    expect post_permit(script, "OS-666", "[]").status() == 201
+    expect credits_in_log(since) == [credit]
+
+    second_key = new_key(office)
+    expect post_permit(script, "OS-666", "[]").status() == 201
+    expect post_permit(script_with(second_key), "OS-666", "[]").status() == 409
+    expect post_permit(script_with(key), "OS-667", one_bridge(speed_mph: 0)).status() == 400
+    expect credits_in_log(since) == [credit]
+    expect not since.was_logged(key.text_at("key"))
+      and not since.was_logged(second_key.text_at("key"))
+  })
+}
+
+test "the log names an admin in the same way for a post and a revocation" {
+  with_server(() => {
+    login = log_in()
+    (office, id) = (as_user("admin").with_login(login), login.text_at("id"))
+    since = checkpoint()
+    expect post_permit(office, "OS-3").status() == 201 and revoke(office, "OS-3").status() == 200
+    expect credits_in_log(since)
+      == ["permit OS-3 was posted by {id}", "permit OS-3 was revoked by {id}"]
+  })
+}
+
 test "only an admin manages keys, and making one takes their password" {
   with_server(() => {
     office = admin()
