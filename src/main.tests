@@ -1022,6 +1022,90 @@ test "posts and revocations at the same time each change only their own permit" 
   })
 }
 
+// `id` is what the log has to call them.
+data Caller { id: Text, client: TestClient }
+
+// The admin, and then two keys.
+fn office_callers() -> List<Caller> {
+  login = log_in()
+  session = as_user("admin").with_login(login)
+  keys = List.filled_by(2, _ => new_key(session))
+  [Caller { id: login.text_at("id"), client: session }]
+    + keys.map(key => Caller { id: "key:{key.text_at("id")}", client: script_with(key) })
+}
+
+type CallerIndex = Int where 0 <= it <= 2
+type Errand = post | post_no_bridges | post_expired | post_invalid | revoke
+
+data OfficeRequest {
+  caller: CallerIndex,
+  errand: Errand,
+  number: Number,
+  has_idempotency_key: Bool,
+  follows_restart: Bool,
+}
+
+type OfficeRequests = List<OfficeRequest> where it.size <= 14
+
+fn OfficeRequest.send(self, callers: [Caller]) -> Reply {
+  number = @number.printed
+  key = if @has_idempotency_key { "{@errand.name}-{number}" } else { "" }
+  client = callers[@caller].client.with_header("idempotency-key", key)
+  match @errand {
+    :post => post_permit(client, number)
+    :post_no_bridges => post_permit(client, number, "[]")
+    :post_expired => post_permit(client, number, expires_at: "2027-02-01T00:00:00Z")
+    :post_invalid => post_permit(client, number, "[{mill},{bridge_with("")}]")
+    :revoke => revoke(client, number)
+  }
+}
+
+fn status_on_page(number: Str) -> Text { words_on(page_of(number)).cut_text(" | ").0 }
+
+test "the log credits each change that an officer can see to the caller who made it, once" (
+  requests: OfficeRequests,
+) {
+  with_server(() => {
+    callers = office_callers()
+    since = checkpoint()
+    var credits = List<Text>()
+    for request in requests {
+      if request.follows_restart {
+        power_loss()
+        start([])
+      }
+
+      (number, id) = (request.number.printed, callers[request.caller].id)
+      before = status_on_page(number)
+      _ = request.send(callers)
+      if before == "NOT FOUND" and status_on_page(number) != before {
+        credits.push("permit {number} was posted by {id}")
+      }
+
+      expect credits_in_log(since).filter(line => line.contains("posted")) == credits
+    }
+  })
+}
+
+test "whatever fails, only the caller whose permit was saved is credited with posting it" {
+  with_server(() => {
+    callers = office_callers()
+    since = checkpoint()
+    replies = simulate(() => tasks.map(callers, caller => {
+      post_permit(caller.client, "OS-1", one_bridge(caller.id))
+    }))
+
+    page = page_of("OS-1")
+    saved = callers.filter(caller => page.contains(caller.id))
+    credits = credits_in_log(since)
+
+    // A crash can come between the save and its line, but then the post gets no reply.
+    if not credits.is_empty() or replies.any(reply => reply.end is :status(201)) {
+      expect saved.size == 1 and credits == ["permit OS-1 was posted by {saved[0].id}"]
+    }
+  })
+}
+
 test "a stranger can't download the sheet" {
   with_server(() => { expect anonymous().get("/stretches.csv").status() == 401 })
 }
