@@ -17,6 +17,7 @@
 14. Roads and mileposts never change a permit's stretches.
 15. No page repeats a typed road, or says that a load is on or off its route. If the permit doesn't list the road, or has no roads, the "Looked up" line calls it "the road that was typed".
 16. A lookup's "Looked up" line and its milepost box give exactly the milepost that the answers were found for.
+17. The log credits a post only to the caller whose request saved the permit, and only once.
 
 ## Other rules
 - Bridges match only when their speed, lanes and escorts are all the same.
@@ -54,4 +55,4 @@
 - A new admin may have a password that an earlier one had. The earlier accounts stay shut.
 - If the disk won't save a replacement, the server logs a warning and serves with the earlier admins.
 - Data that already has several admins keeps them until the next new `ADMIN_NAME`.
-- The log names each permit or key that's revoked, each admin that's replaced, and who did it.
+- The log names each permit that's posted, each permit or key that's revoked, each admin that's replaced, and who did it. A post that's refused, or only repeats an `idempotency-key`, gets no such line.

@@ -72,7 +72,14 @@ The "Looked up" line spells the road as the permit does. If the permit doesn't l
 
 2. Check that the log says each earlier admin `was replaced by` the new one, and log in. The new admin is now the only one, and every earlier password, session and key gets 401. The log names each key that was ended too.
 3. Make new keys for the office's scripts.
-4. No permit has changed, so check the log and the sheet for what an intruder did. Revoke any permit that they posted, and post any that they revoked again under a new number.
+4. No permit has changed, so search the log for what an intruder did. These lines name the caller, by a key's id or an admin's:
+
+       permit OS-666 was posted by key:ID
+       permit OS-1042 was revoked by ID
+
+   Check every such line against the office's own records, since an intruder may have used the same key or account as the office. Revoke any permit that they posted, and post any that they revoked again under a new number.
+
+**The office must keep its log for this.** The server writes it to standard error, and keeps no copy. It can also lose a line if the server crashes or its disk fails during that request, or if whatever stores the log is full or falls behind. Posts that an earlier release took aren't in the log at all. So check the sheet against the office's records too, though it leaves out a permit that has no bridges.
 
 If the name isn't new, the password is missing or refused (as one is that's under 8 characters, or very common), or the disk fails, **nobody is locked out.** The server may well start anyway, so don't skip step 2. Mend the cause and start it again.
 
@@ -134,7 +141,7 @@ The proofs stop at the edges of a request. Generated routes, and generated runs 
 - That forged credentials and revoked keys are refused, and that only an admin can manage keys.
 - That a new `ADMIN_NAME` ends every earlier password, session and key for good, whole or not at all under crashes and disk faults, and that no other start ends any. Generated runs of restarts check this too.
 - That data from an earlier release opens in the built server. Its two admins work until they're replaced, and its permit with unreadable names shows as it did, says that it has no mileposts, and can be revoked.
-- That revocations and replaced admins are logged, and that a key or a token in a path isn't.
+- That posts, revocations and replaced admins are logged, and that a key or a token in a path isn't.
 - That an acknowledged permit or revocation survives crashes and disk faults, and that requests at the same time don't clash.
 - That the largest permit and a lookup with 4,999 answers work in the built server, and that one that's full of 100-bridge permits still gives pages and the sheet, and takes revocations and a new admin.
 

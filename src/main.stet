@@ -31,8 +31,8 @@ fn main() {
   host = settings.host("HOST") else "127.0.0.1"
   port = settings.port("PORT") else 8080
 
-  // There are no `logged_params`, since a slip can put a live key in a path. The routes that revoke
-  // something log it themselves, once they've found it.
+  // There are no `logged_params`, since a slip can put a live key in a path. The routes that post
+  // or revoke something log it themselves, once it's saved.
   http_config = http.Config { max_body: 65_536 }
 
   // Check the settings first, since opening the data may upgrade it, and that can't be undone.

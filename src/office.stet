@@ -42,8 +42,9 @@ fn post(caller: SignedIn<Text>, request: Request, new: NewPermit) -> Response {
     fail error.with_field(refusal, "route{field}")
   }
 
-  database.write(request, caller, (state, _) => {
+  database.write(request, caller, (state, tx) => {
     state.post(new.number, new.route, new.expires_at)
+    tx.log_after_commit("permit {new.number} was posted by {caller.id}")
     Created(Posted { number: new.number, page: "/permits/{new.number}" }).respond()
   })
 }
