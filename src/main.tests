@@ -1556,6 +1556,54 @@ test "a lookup's form gives the same page if it's sent untouched" {
   })
 }
 
+const two_roads = `
+  [
+    {"name":"Mill","road":"I-80","milepost":10,"speed_mph":45,"lanes":[1,2],"escorts":0},
+    {"name":"Elm","road":"I-80","milepost":14.5,"speed_mph":45,"lanes":[1,2],"escorts":0},
+    {"name":"Oak","road":"US-6","milepost":88,"speed_mph":10,"lanes":[2],"escorts":2}
+  ]
+  `
+
+// The choices in a page's list of roads, with a * before any that's selected.
+fn road_list(page: Reply) -> List<Text> {
+  model.choices_on(page.body).map(it => if it.is_selected { "*{it.label}" } else { it.label })
+}
+
+test "after a road that the permit doesn't list, the form asks for one" {
+  with_server(() => {
+    expect post_permit(admin(), "OS-9", two_roads).status() == 201
+    page = look_up("US-50", "12")
+    expect page.status() == 200
+    expect main_words(page).starts_with(
+      "Looked up: the road that was typed, milepost 12 | This permit lists no bridge on that road."
+    )
+    expect road_list(page) == ["*Choose a road", "I-80", "US-6"]
+    expect form_tags(page).last() == milepost_tag_holding("12")
+
+    for refused in [send_untouched(page), look_up("US-50", "abc")] {
+      expect refused.status() == 400 and road_list(refused) == road_list(page)
+    }
+  })
+}
+
+test "the whole route's form, and a listed road's, offer only the permit's roads" {
+  with_server(() => {
+    expect post_permit(admin(), "OS-9", two_roads).status() == 201
+    expect road_list(page_of("OS-9")) == ["I-80", "US-6"]
+    for (page, status) in [(look_up("us6", "88"), 200), (look_up("US-6", "abc"), 400)] {
+      expect page.status() == status and road_list(page) == ["I-80", "*US-6"]
+    }
+
+    expect_answers("i80", "12", "I-80, milepost 12", [
+      "Between these bridges",
+      "Behind the load: Mill (I-80, milepost 10) | Stretch 1 of 2",
+      fast,
+      "Ahead of the load: Elm (I-80, milepost 14.5) | Stretch 1 of 2",
+      fast,
+    ])
+  })
+}
+
 test "the front page's form has an optional road and milepost" {
   with_server(() => {
     tags = form_tags(anonymous().get("/"))

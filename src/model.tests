@@ -253,6 +253,23 @@ pub fn roads_to_offer(route: [PostedBridge]) -> List<Text> {
   roads
 }
 
+pub data Choice { label: Text, value: Text, is_selected: Bool }
+
+// The choices in a page's list of roads.
+pub fn choices_on(page: Str) -> List<Choice> {
+  page.split_text("<option value=\"").list()[1..].map(option => {
+    (value, some(rest)) = option.cut('"') else panic("a choice's value isn't closed")
+    (attributes, some(label)) =
+      rest.cut_text("</option>").0.cut('>') else panic("a choice has no label")
+    expect attributes.trim() is "" | `selected=""`
+    Choice {
+      label: unescaped(label),
+      value: unescaped(value),
+      is_selected: not attributes.is_blank(),
+    }
+  })
+}
+
 // Unicode's White_Space, and then its Default_Ignorable_Code_Point.
 fn is_blank(c: Char) -> Bool {
   Int(c) is 0x9..=0xd | 0x20 | 0x85 | 0xa0 | 0x1680 | 0x2000..=0x200a | 0x2028 | 0x2029 | 0x202f
