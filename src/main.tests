@@ -1652,6 +1652,46 @@ test "on any route, a lookup agrees with the whole page" (steps: model.Steps, ro
   })
 }
 
+// The ways to send a road, each with the road that it asks for if that can be told.
+fn road_fields() -> List<(Text, Text?)> {
+  var fields = List<(Text, Text?)>()
+  for field in ["", "road=+", "road=%FF", "road=I-80&road=I-8"] { fields.push((field, none)) }
+  for road in model.Road.all {
+    fields.push(("road={road.spelling.percent_encode()}", road.spelling))
+  }
+
+  fields
+}
+
+const milepost_fields: List<Text> = [
+  "", "milepost=", "milepost=10", "milepost=abc", "milepost=%FF", "milepost=%zz",
+  "milepost=9&milepost=10",
+]
+
+test "after any lookup, a browser shows the road that was asked for, or else asks for one" (
+  steps: model.Steps,
+) {
+  if steps.is_empty() { return }
+  with_server(() => {
+    route = model.route_from(model.RouteRecipe { steps, has_roads: true })
+    expect post_permit(admin(), "OS-9", json.encode(route)).status() == 201
+    offered = model.roads_to_offer(route).map(it => (copy it, copy it))
+    for (road_field, asked) in road_fields() {
+      listed = if asked is some(road) { model.as_listed(route, road) } else { none }
+      for milepost_field in milepost_fields {
+        choices = model.choices_on(page_of("OS-9?{road_field}&{milepost_field}").body)
+        all = choices.map(it => (copy it.label, copy it.value))
+        if road_field is "" | "road=+" and milepost_field is "" | "milepost=" {
+          expect all == offered and not choices.any(it => it.is_selected)
+        } else {
+          expect model.shown_choice(choices).value == (listed else "")
+          expect all == if listed is none { [("Choose a road", "")] + offered } else { offered }
+        }
+      }
+    }
+  })
+}
+
 // Generated routes tend to be short, and to change roads often.
 test "lookups agree with the whole page on a long route that doubles back" {
   with_server(() => {

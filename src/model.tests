@@ -195,14 +195,14 @@ fn miles_away(distance: Int) -> Text {
 
 pub fn shown_milepost(typed: Str) -> Text { in_miles(thousandths(typed)) }
 
+// That road as the route first spells it, if it has a bridge there.
+pub fn as_listed(route: [PostedBridge], road: Str) -> Text? {
+  roads_to_offer(route).first_where(offered => bare_road(offered) == bare_road(road))
+}
+
 // The place that a lookup's page has to say it's for.
 pub fn place_looked_up(route: [PostedBridge], road: Str, milepost: Str) -> Text {
-  var name = "the road that was typed"
-  for offered in roads_to_offer(route) {
-    if bare_road(offered) == bare_road(road) { name = offered }
-  }
-
-  "{name}, milepost {shown_milepost(milepost)}"
+  "{as_listed(route, road) else "the road that was typed"}, milepost {shown_milepost(milepost)}"
 }
 
 // The words that a lookup's answers need, to agree with the whole page.
@@ -268,6 +268,12 @@ pub fn choices_on(page: Str) -> List<Choice> {
       is_selected: not attributes.is_blank(),
     }
   })
+}
+
+// A browser shows and sends the first choice if none is selected.
+pub fn shown_choice(choices: [Choice]) -> Choice {
+  expect choices.count(it => it.is_selected) <= 1
+  choices.first_where(it => it.is_selected) else choices[0]
 }
 
 // Unicode's White_Space, and then its Default_Ignorable_Code_Point.
