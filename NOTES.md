@@ -18,6 +18,7 @@
 15. No page repeats a typed road, or says that a load is on or off its route. If the permit doesn't list the road, or has no roads, the "Looked up" line calls it "the road that was typed".
 16. A lookup's "Looked up" line and its milepost box give exactly the milepost that the answers were found for.
 17. The log credits a post only to the caller whose request saved the permit, and only once.
+18. After a lookup, the form never has a road selected other than the one that was asked for.
 
 ## Other rules
 - Bridges match only when their speed, lanes and escorts are all the same.
@@ -43,7 +44,8 @@
 - A lookup's answers are "At" each bridge on that road at exactly that milepost, and "Between" each two consecutive bridges on that road whose mileposts it's strictly between. They're in route order, and each counts as one time that the route passes here, even if two neighbors share a milepost.
 - With no answer, a lookup shows the "Nearest" bridge on that road and all that tie with it, or says that the permit lists no bridge on that road. A permit without roads gives its whole page, which has no form, and says that it has no mileposts. All of those get 200.
 - A lookup that gets 200 on a permit in force has one line straight after the banner, as in "Looked up: I-80, milepost 12". The road is spelled as the permit first spells it. The milepost is shown as a bridge's is.
-- After a lookup, the form has that road chosen, if the permit lists it, and the line's milepost in its box. The box is empty on every other page.
+- After a lookup, and on the 400 page, the form has the road that was asked for selected, if the permit lists it. If that road is unlisted, missing, sent twice or not text, the list starts with "Choose a road", which is selected and sends a blank road.
+- After a lookup, the form has the line's milepost in its box. The box is empty on every other page.
 - A typed milepost is the digits 0 to 9 with at most one point, as in 12, 012.50, .5 or 12., and spaces or invisible marks around it are ignored. With both fields blank or absent, the page is the whole route. With only one, any other milepost, or a field that's sent twice or isn't text, a permit in force gets a 400 page that says what to type.
 - A permit without roads gets that 400 page too. It also says that the permit has no mileposts and links to the whole route, and its form has a box for the road.
 - A revoked, expired or unknown permit's page is the same whatever place is asked.

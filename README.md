@@ -59,7 +59,7 @@ For the permit above, that page says IN FORCE, and then:
 
 Milepost 14.5 is "At" Elm Street, and milepost 16 gives it as the "Nearest", 1.5 miles away. If the route passes a place more than once, the page says how many times, and gives each in order. The form below the answers keeps the milepost, so that a slip can be corrected.
 
-The "Looked up" line spells the road as the permit does. If the permit doesn't list that road, it says "the road that was typed", so that a made-up link can't put its own words on the page.
+The "Looked up" line spells the road as the permit does. If the permit doesn't list that road, it says "the road that was typed", so that a made-up link can't put its own words on the page. The form then says "Choose a road".
 
 **A permit lists only bridges, so a lookup can't tell whether a load is on or off its route,** and no page says so. The route may leave a road between two of its bridges, go on past the last one, or use a road where it crosses none.
 
@@ -135,6 +135,7 @@ The proofs stop at the edges of a request. Generated routes, and generated runs 
 - Reading a typed road and milepost, and that one which can't be read gets 400 only while the permit is in force. Lookups on generated routes are compared with the whole page.
 - That each of the 10,000,000 mileposts is shown exactly, and reads back as itself if it's typed.
 - That the form offers each road once, that it gives the same page if it's sent untouched after a lookup on one of them, and that no page repeats a typed road.
+- That after any lookup, even one that gets 400, the form has the road that was asked for selected, or else "Choose a road".
 - That a request gets the page of the permit that it names, or the whole sheet, as of the current time, and that a page isn't cached.
 - How times are written, including "Checked at", and the rest of a revoked or expired page's words.
 - That a page's head has no stray words, that NOT FOUND doesn't repeat what was typed, and that a name or a road which a spreadsheet would run, or take for a date, is marked as text.

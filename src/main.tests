@@ -1311,10 +1311,13 @@ fn ask(number: Str, query: Str) -> Reply {
 
 const after_answers = form_words + " | Show the whole route"
 
-fn expect_answers(road: Str, milepost: Str, place: Str, parts: [Str]) {
+const asking_for_road =
+  "Road | Choose a road | I-80 | US-6 | Milepost | Look up | Show the whole route"
+
+fn expect_answers(road: Str, milepost: Str, place: Str, parts: [Str], ending: Str = after_answers) {
   page = look_up(road, milepost)
   expect page.status() == 200
-  expect main_words(page) == "Looked up: {place} | {parts.join(" | ")} | {after_answers}"
+  expect main_words(page) == "Looked up: {place} | {parts.join(" | ")} | {ending}"
   expect page.body.contains(`<a href="/permits/OS-9">`)
 }
 
@@ -1398,10 +1401,8 @@ test "a road that the permit doesn't list is never repeated" {
   with_server(() => {
     expect post_permit(admin(), "OS-9", looping_route).status() == 201
     for road in ["Call 555-0100", "I-8", "I-800", "-", `"><h1>REVOKED`, "9".repeat(3_000)] {
-      expect_answers(road, "5", "the road that was typed, milepost 5", [
-        "This permit lists no bridge on that road.",
-      ])
-
+      answer = "This permit lists no bridge on that road."
+      expect_answers(road, "5", "the road that was typed, milepost 5", [answer], asking_for_road)
       expect look_up(road, "5").body == look_up("Z", "5").body
       expect look_up(road, "abc").body == look_up("Z", "abc").body
     }
@@ -1431,12 +1432,17 @@ test "a road can't add markup to a lookup's line" {
   })
 }
 
-const unreadable_queries: List<Text> = [
+const unreadable_mileposts: List<Text> = [
   "road=I-80&milepost=abc", "road=I-80&milepost=-1", "road=I-80&milepost=1e1",
   "road=I-80&milepost=12.3456", "road=I-80&milepost=10000", "road=I-80&milepost=", "road=I-80",
-  "milepost=12", "road=+&milepost=12", "road=%FF&milepost=12", "road=I-80&milepost=%FF",
-  "road=I-80&milepost=12%00", "road=I-80&milepost=%zz", "road=I-80&road=US-6&milepost=12",
+  "road=I-80&milepost=%FF", "road=I-80&milepost=12%00", "road=I-80&milepost=%zz",
 ]
+
+const unreadable_roads: List<Text> = [
+  "milepost=12", "road=+&milepost=12", "road=%FF&milepost=12", "road=I-80&road=US-6&milepost=12",
+]
+
+const unreadable_queries = unreadable_mileposts + unreadable_roads
 
 const instructions = "Give both a road and a milepost. Type the milepost in digits, from 0 to 9999.999 with at most three decimals, as in 14.5."
 
@@ -1445,7 +1451,8 @@ test "a place that can't be read gets a page that says what to type" {
     expect post_permit(admin(), "OS-9", looping_route).status() == 201
     for query in unreadable_queries {
       page = ask("OS-9", query)
-      expect page.status() == 400 and main_words(page) == "{instructions} | {after_answers}"
+      ending = if unreadable_roads.has(query) { asking_for_road } else { after_answers }
+      expect page.status() == 400 and main_words(page) == "{instructions} | {ending}"
       expect form_tags(page).last() == milepost_tag
     }
 
@@ -1517,7 +1524,7 @@ test "a permit's form offers its roads, and keeps the place that was asked for" 
       (look_up("US-6", "084.50"), "", ` selected=""`, milepost_tag_holding("84.5")),
       (look_up("US-6", ".5"), "", ` selected=""`, milepost_tag_holding("0.5")),
       (look_up("us 6", "abc"), "", ` selected=""`, copy milepost_tag),
-      (look_up("US-7", "84"), "", "", milepost_tag_holding("84")),
+      (ask("OS-9", "road=US-6&milepost=%FF"), "", ` selected=""`, copy milepost_tag),
     ] {
       expect form_tags(page) == [
         `form action="/permits"`,
@@ -1528,10 +1535,20 @@ test "a permit's form offers its roads, and keeps the place that was asked for" 
         box,
       ]
     }
+
+    expect form_tags(look_up("US-7", "84")) == [
+      `form action="/permits"`,
+      `input type="hidden" name="number" value="OS-9"`,
+      `select id="road" name="road"`,
+      `option value="" selected=""`,
+      `option value="I-80"`,
+      `option value="US-6"`,
+      milepost_tag_holding("84"),
+    ]
   })
 }
 
-// Sends the form on a lookup's page, which has to have a road chosen, without changing it.
+// Sends the form on a lookup's page, which has to have a choice selected, without changing it.
 fn send_untouched(page: Reply) -> Reply {
   fields = form_tags(page).filter(tag => tag.starts_with("input") or tag.ends_with(`selected=""`))
   values = fields.map(tag => {
@@ -1627,9 +1644,12 @@ fn post_and_read(
 
 fn expect_lookups(route: [model.PostedBridge], roads: [Str], mileposts: [Str]) {
   shown = post_and_read(admin(), "OS-9", route)
-  form = "Road | {model.roads_to_offer(route).join(" | ")} | Milepost | Look up"
-  expect main_words(page_of("OS-9")).starts_with("{form} | Stretch 1 of ")
+  offered = model.roads_to_offer(route).join(" | ")
+  expect main_words(page_of("OS-9"))
+    .starts_with("Road | {offered} | Milepost | Look up | Stretch 1 of ")
   for road in roads {
+    prompt = if model.as_listed(route, road) is none { "Choose a road | " } else { "" }
+    form = "Road | {prompt}{offered} | Milepost | Look up"
     for milepost in mileposts {
       page = look_up(road, milepost)
       place = model.place_looked_up(route, road, milepost)

@@ -25,21 +25,29 @@ pub fn add_routes(edit router: http.Router<Text>) {
 }
 
 data Lookup is http.Query { number: Text }
-data TypedSpot is http.Query { road: Text = "", milepost: Text = "" }
+data TypedRoad is http.Query { road: Text = "" }
+data TypedMilepost is http.Query { milepost: Text = "" }
 
 fn look_up(
   caller: Anyone,
   request: Request,
   lookup: Lookup,
-  spot: http.Later<TypedSpot>,
+  road: http.Later<TypedRoad>,
+  milepost: http.Later<TypedMilepost>,
 ) -> Response {
-  show(caller, request, lookup.number, spot)
+  show(caller, request, lookup.number, road, milepost)
 }
 
 // The spot is read here, so that even one that isn't text can't hide the permit's status.
-fn show(_: Anyone, request: Request, number: Str, spot: http.Later<TypedSpot>) -> Response {
+fn show(
+  _: Anyone,
+  request: Request,
+  number: Str,
+  road: http.Later<TypedRoad>,
+  milepost: http.Later<TypedMilepost>,
+) -> Response {
   as_printed = permits.as_printed(number)
-  asked = read_spot(spot) catch error.Error { status: 400, .. } { :unreadable(none) }
+  asked = read_spot(road, milepost)
   now = Clock.now()
   response = database.read(request, state => match state.permits.get(as_printed) {
     some(permit) => {
@@ -53,9 +61,14 @@ fn show(_: Anyone, request: Request, number: Str, spot: http.Later<TypedSpot>) -
   response.header("cache-control", "no-store")
 }
 
-fn read_spot(spot: http.Later<TypedSpot>) -> Asked {
-  typed = spot.read()
-  lookups.read_typed(typed.road, typed.milepost)
+// The fields are read one at a time, so that the form keeps the road whatever the milepost is.
+fn read_spot(road: http.Later<TypedRoad>, milepost: http.Later<TypedMilepost>) -> Asked {
+  typed_road = road.read() catch error.Error { status: 400, .. } { return :unreadable(none) }
+  typed_milepost = milepost.read() catch error.Error { status: 400, .. } {
+    return :unreadable(lookups.road_key(typed_road.road))
+  }
+
+  lookups.read_typed(typed_road.road, typed_milepost.milepost)
 }
 
 fn permit_page(number: Str, permit: Permit, asked: Asked, now: Moment) -> Html {

@@ -16,19 +16,10 @@ fn looked_up_line(route: [Bridge], spot: Spot) -> Html {
   "<p>Looked up: {road}, milepost {bridges.miles_text(spot.milepost)}</p>"
 }
 
-// The road that was asked for stays chosen, or an officer who only changed the milepost would get
-// the answers for the route's first road.
 fn spot_form(number: Str, roads: [Road], asked: Asked) -> Html {
   claim result.text().ends_with(form_ending(asked))
 
-  chosen = asked.road()
-  options = roads.map(road => road_option(road, lookups.road_key(road) == chosen))
-  road_field: Html = if roads.is_empty() {
-    road_box
-  } else {
-    "<select id=\"road\" name=\"road\">{options}</select>"
-  }
-
+  road_field = if roads.is_empty() { road_box } else { road_list(roads, asked) }
   """
     <form action="/permits"><input type="hidden" name="number" value="{number}">
     <label for="road">Road</label>{road_field}
@@ -36,6 +27,18 @@ fn spot_form(number: Str, roads: [Road], asked: Asked) -> Html {
     <button>Look up</button></form>
     """
 }
+
+// A browser shows the first choice unless another is selected. So after a lookup one always is, or
+// an officer who only changed the milepost would get the answers for the route's first road.
+fn road_list(roads: [Road], asked: Asked) -> Html {
+  chosen = asked.road()
+  chosen_at = roads.find_where(road => lookups.road_key(road) == chosen)
+  prompt: Html = if chosen_at is none and asked is not :whole_route { choose_a_road } else { "" }
+  options = List.filled_by(roads.size, i => road_option(roads[i], i == chosen_at))
+  "<select id=\"road\" name=\"road\">{prompt}{options}</select>"
+}
+
+const choose_a_road: Html = `<option value="" selected="">Choose a road</option>`
 
 fn road_option(road: Str, is_chosen: Bool) -> Html {
   "<option value=\"{road}\" selected={is_chosen}>{road}</option>"
