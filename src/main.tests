@@ -1422,6 +1422,38 @@ test "a lookup's line spells the road as the permit first does, and never as it 
   })
 }
 
+test "US 1-9 and US 19 are different roads" {
+  with_server(() => {
+    route = `
+      [
+        {"name":"Pulaski","road":"US 1-9","milepost":50,"speed_mph":45,"lanes":[1,2],"escorts":0},
+        {"name":"Gulf","road":"US 19","milepost":10,"speed_mph":20,"lanes":[1],"escorts":2}
+      ]
+      `
+    expect post_permit(admin(), "OS-19", route).status() == 201
+    expect road_list(page_of("OS-19")) == ["US 1-9", "US 19"]
+
+    for road in ["US 19", "us-19", "US 1\u{200b}9"] {
+      expect words_on(look_up(road, "20", "OS-19")).contains(
+        [
+          "| Looked up: US 19, milepost 20 | Nearest bridge on that road, 10 miles away",
+          "Gulf (US 19, milepost 10) | Stretch 2 of 2",
+          "Speed limit | 20 mph | Allowed lanes | 1 | Escorts | 2 | Road |",
+        ].join(" | ")
+      )
+    }
+
+    for road in ["US 1-9", "us1 9", "US 1 \u{2013} 9"] {
+      expect words_on(look_up(road, "20", "OS-19")).contains(
+        [
+          "| Looked up: US 1-9, milepost 20 | Nearest bridge on that road, 30 miles away",
+          "Pulaski (US 1-9, milepost 50) | Stretch 1 of 2 | {fast} | Road |",
+        ].join(" | ")
+      )
+    }
+  })
+}
+
 test "a road can't add markup to a lookup's line" {
   with_server(() => {
     expect post_permit(admin(), "OS-12", "[{bridge_at("A&B <Loop>", "0")}]").status() == 201
