@@ -36,12 +36,64 @@ test "each road is listed once, as it's first spelled" {
   expect roads_of(route) == ["us 6", "I-80", "I-8"]
 }
 
-test "any two characters make the same road just if the model says so" {
+fn expect_same_just_if_model_says(roads: [Text]) {
   var model_of = Map<RoadKey, Text>(), key_of = Map<Text, RoadKey>()
-  for code in 0..=0x10ffff {
-    road = "I{Char.of(u32(code)) else continue}80"
+  for road in roads {
     (key, bare) = (road_key(road), model.bare_road(road))
     expect model_of.get_or_insert(key, bare) == bare and key_of.get_or_insert(bare, key) == key
+  }
+}
+
+test "any two characters make the same road just if the model says so" {
+  set_time_limit(120s)
+  (start, end) = each(("I", "80"), ("US 1", "9"))
+  var roads = List<Text>()
+  for code in 0..=0x10ffff { roads.push("{start}{Char.of(u32(code)) else continue}{end}") }
+  expect_same_just_if_model_says(roads)
+}
+
+test "a hyphen only divides a road's number between the digits 0 to 9" {
+  for code in 0..=0x10ffff {
+    c = Char.of(u32(code)) else continue
+    expect (road_key("1-{c}") != road_key("1{c}")) == (c is '0'..='9')
+    expect (road_key("{c}-9") != road_key("{c}9")) == (c is '0'..='9')
+  }
+}
+
+test "any two short spellings make the same road just if the model says so" {
+  var roads: List<Text> = [""], longest: List<Text> = [""]
+  for _ in 0..6 {
+    longest = longest.flat_map(road => "19a- \u{2013}\u{a0}\u{200b}".chars.map(c => "{road}{c}"))
+    roads.extend(longest)
+  }
+
+  expect_same_just_if_model_says(roads)
+}
+
+table Gap  | text: Str {
+  hyphen   | "-"
+  space    | " "
+  dash     | " \u{2013} "
+  no_break | "\u{a0}"
+  marked   | "\u{200b}-\u{ad}"
+}
+
+type Digit = Int where 0 <= it <= 9
+type Digits = List<(Digit, Gap, Gap)> where it.size <= 5
+
+// This doesn't use the model, which could share a mistake in the rule.
+test "roads with different numbers are never one, and respelling a gap never makes two" (
+  digits: Digits,
+  lead: Gap,
+) {
+  road = digits.map(((digit, gap, _)) => "{digit}{gap.text}")
+  respelled = digits.map(((digit, _, gap)) => "{digit}{gap.text}")
+  expect road_key("US{road.join("")}") == road_key("us{lead.text}{respelled.join("")}")
+
+  for i in 1..digits.size {
+    var run_together = copy road
+    run_together[i - 1] = "{digits[i - 1].0}"
+    expect road_key("US{run_together.join("")}") != road_key("US{road.join("")}")
   }
 }
 

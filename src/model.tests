@@ -37,6 +37,7 @@ pub table Road | spelling: Str {
   typeset      | "I\u{2011}80"
   shorter      | "I-8"
   markup       | "=\"Río\" </b>&amp;"
+  divided      | "I-8-0"
 }
 
 pub table Milepost | text: Str {
@@ -276,11 +277,15 @@ pub fn shown_choice(choices: [Choice]) -> Choice {
   choices.first_where(it => it.is_selected) else choices[0]
 }
 
-// Unicode's White_Space, and then its Default_Ignorable_Code_Point.
-fn is_blank(c: Char) -> Bool {
+// Unicode's White_Space.
+fn is_space(c: Char) -> Bool {
   Int(c) is 0x9..=0xd | 0x20 | 0x85 | 0xa0 | 0x1680 | 0x2000..=0x200a | 0x2028 | 0x2029 | 0x202f
-      | 0x205f | 0x3000
-    or Int(c) is 0xad | 0x34f | 0x61c | 0x115f | 0x1160 | 0x17b4 | 0x17b5 | 0x180b..=0x180f
+    | 0x205f | 0x3000
+}
+
+// Unicode's Default_Ignorable_Code_Point.
+fn is_invisible(c: Char) -> Bool {
+  Int(c) is 0xad | 0x34f | 0x61c | 0x115f | 0x1160 | 0x17b4 | 0x17b5 | 0x180b..=0x180f
     or Int(c) is 0x200b..=0x200f | 0x202a..=0x202e | 0x2060..=0x206f | 0x3164 | 0xfe00..=0xfe0f
     or Int(c) is 0xfeff | 0xffa0 | 0xfff0..=0xfff8 | 0x1bca0..=0x1bca3 | 0x1d173..=0x1d17a
     or Int(c) is 0xe0000..=0xe0fff
@@ -293,7 +298,7 @@ pub fn can_be_read(name: Str) -> Bool {
     is_control = code <= 0x1f or 0x7f <= code <= 0x9f
     if is_control and not "\t\n\r".contains("{c}") { return false }
     if 0x202a <= code <= 0x202e or 0x2066 <= code <= 0x2069 { return false }
-    if not is_blank(c) { shows_something = true }
+    if not is_space(c) and not is_invisible(c) { shows_something = true }
   }
 
   shows_something
@@ -301,10 +306,16 @@ pub fn can_be_read(name: Str) -> Bool {
 
 // What's left of a road without the differences that don't count.
 pub fn bare_road(road: Str) -> Text {
-  var bare = ""
+  var spaced = ""
   for c in road.chars {
-    if is_blank(c) or Int(c) is 0x2d | 0x2010..=0x2013 | 0x2212 { continue }
-    bare.push_char(c)
+    is_hyphen = Int(c) is 0x2d | 0x2010..=0x2013 | 0x2212
+    if not is_invisible(c) { spaced.push_char(if is_space(c) or is_hyphen { ' ' } else { c }) }
+  }
+
+  var bare = ""
+  for word in spaced.split(' ').filter(part => not part.is_empty()) {
+    if bare.bytes.last() is some('0'..='9') and word[0] is '0'..='9' { bare.add("-") }
+    bare.add(word)
   }
 
   bare.upper_ascii()
