@@ -31,7 +31,7 @@
 - A post gets 400, which says which bridge it is, if a name has nothing but spaces and invisible marks (Unicode's default-ignorable characters), has a control character other than a tab, a line feed or a carriage return, or has a mark that forces the text's direction (U+202A to U+202E, or U+2066 to U+2069). Other names are stored as posted, in any script.
 - Either every bridge of a permit has a `road` and a `milepost`, or none has either. Otherwise the post gets 400, which names the first one that's missing. A null counts as missing.
 - A road has up to 40 characters, must be readable as a name must, can't be just spaces, hyphens and invisible marks, and is stored as posted.
-- Two roads are the same if they differ only in the case of A to Z, in spaces and invisible marks, or in plain or typeset hyphens. The typeset ones are U+2010 to U+2013 and U+2212, as in a permit's number.
+- Two roads are the same if they differ only in the case of A to Z, in invisible marks, or in plain or typeset spaces and hyphens. But any run of spaces and hyphens between two digits (0 to 9) counts as one hyphen, so US 1-9 is US 1 9 and isn't US 19. That holds for every permit, whenever it was saved. The typeset hyphens are U+2010 to U+2013 and U+2212, as in a permit's number.
 - A milepost is a number from 0 to 9999.999 with at most three decimals, not counting trailing zeros. It's exact, and is shown without trailing zeros. Mileposts may rise, fall or repeat along a route.
 - The order of a bridge's lanes makes no difference, and a lane that's listed twice gets 400.
 - A bridge that's listed twice is crossed twice, and is shown twice.

@@ -59,6 +59,8 @@ For the permit above, that page says IN FORCE, and then:
 
 Milepost 14.5 is "At" Elm Street, and milepost 16 gives it as the "Nearest", 1.5 miles away. If the route passes a place more than once, the page says how many times, and gives each in order. The form below the answers keeps the milepost, so that a slip can be corrected.
 
+A road may be typed in either case, and with or without spaces and hyphens, so `i80` is I-80. Between two digits they count as one hyphen, so US 1-9 and US 19 are different roads. **Any other spelling, such as U.S. 6 for US-6, is another road.**
+
 The "Looked up" line spells the road as the permit does. If the permit doesn't list that road, it says "the road that was typed", so that a made-up link can't put its own words on the page. The form then says "Choose a road".
 
 **A permit lists only bridges, so a lookup can't tell whether a load is on or off its route,** and no page says so. The route may leave a road between two of its bridges, go on past the last one, or use a road where it crosses none.
@@ -141,7 +143,7 @@ The proofs stop at the edges of a request. Generated routes, and generated runs 
 - That a page's head has no stray words, that NOT FOUND doesn't repeat what was typed, and that a name or a road which a spreadsheet would run, or take for a date, is marked as text.
 - That forged credentials and revoked keys are refused, and that only an admin can manage keys.
 - That a new `ADMIN_NAME` ends every earlier password, session and key for good, whole or not at all under crashes and disk faults, and that no other start ends any. Generated runs of restarts check this too.
-- That data from an earlier release opens in the built server. Its two admins work until they're replaced, and its permit with unreadable names shows as it did, says that it has no mileposts, and can be revoked.
+- That data from an earlier release opens in the built server. Its two admins work until they're replaced, and its permit with unreadable names shows as it did, says that it has no mileposts, and can be revoked. A permit that was saved with US 1-9 and US 19 has two roads.
 - That posts, revocations and replaced admins are logged, and that a key or a token in a path isn't.
 - That an acknowledged permit or revocation survives crashes and disk faults, and that requests at the same time don't clash.
 - That the largest permit and a lookup with 4,999 answers work in the built server, and that one that's full of 100-bridge permits still gives pages and the sheet, and takes revocations and a new admin.

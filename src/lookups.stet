@@ -10,10 +10,18 @@ import ./bridges { Bridge, Milepost, Miles, Road }
 // that was typed.
 pub type RoadKey { letters: Text }
 
+// Spaces and hyphens only count between two digits, where they tell US 1-9 from US 19.
 pub fn road_key(road: Str) -> RoadKey {
-  var letters = ""
+  var letters = "", follows_digit = false, follows_gap = false
   for c in road.chars {
-    if not bridges.is_blank(c) and not bridges.is_hyphen(c) { letters.push_char(c.lower_ascii()) }
+    if c.is_space() or bridges.is_hyphen(c) {
+      follows_gap = true
+    } else if not unicode.is_default_ignorable(c) {
+      if follows_digit and follows_gap and c.is_digit() { letters.push('-') }
+      letters.push_char(c.lower_ascii())
+      follows_digit = c.is_digit()
+      follows_gap = false
+    }
   }
 
   RoadKey { letters }

@@ -1400,7 +1400,15 @@ test "a lookup with no answer gives the nearest bridges on that road" {
 test "a road that the permit doesn't list is never repeated" {
   with_server(() => {
     expect post_permit(admin(), "OS-9", looping_route).status() == 201
-    for road in ["Call 555-0100", "I-8", "I-800", "-", `"><h1>REVOKED`, "9".repeat(3_000)] {
+    for road in [
+      "Call 555-0100",
+      "I-8",
+      "I-800",
+      "I - 8 - 0",
+      "-",
+      `"><h1>REVOKED`,
+      "9".repeat(3_000),
+    ] {
       answer = "This permit lists no bridge on that road."
       expect_answers(road, "5", "the road that was typed, milepost 5", [answer], asking_for_road)
       expect look_up(road, "5").body == look_up("Z", "5").body
@@ -1416,7 +1424,7 @@ test "a lookup's line spells the road as the permit first does, and never as it 
     expect post_permit(admin(), "OS-9", looping_route).status() == 201
 
     // The second is how a later bridge spells it.
-    for road in ["i80", "i 80", "I - 8 - 0", "\u{202e}I\u{2011}80"] {
+    for road in ["i80", "i 80", "I - 80 -", "\u{202e}I\u{2011}80"] {
       expect look_up(road, "20.25").body == look_up("I-80", "20.25").body
     }
   })

@@ -309,7 +309,9 @@ pub fn bare_road(road: Str) -> Text {
   var spaced = ""
   for c in road.chars {
     is_hyphen = Int(c) is 0x2d | 0x2010..=0x2013 | 0x2212
-    if not is_invisible(c) { spaced.push_char(if is_space(c) or is_hyphen { ' ' } else { c }) }
+    if not is_invisible(c) {
+      spaced.push_char(if is_space(c) or is_hyphen { ' ' } else { c })
+    }
   }
 
   var bare = ""
