@@ -457,6 +457,26 @@ test "the log names an admin in the same way for a post and a revocation" {
   })
 }
 
+test "the log names the key that revoked a permit, and not one that repeats it" {
+  with_server(() => {
+    office = admin()
+    (first, second) = (new_key(office), new_key(office))
+    since = checkpoint()
+    expect post_permit(script_with(first), "OS-2").status() == 201
+    revoked = revoke(script_with(first), "OS-2")
+    repeated = revoke(script_with(second), "OS-2")
+    kill()
+    start([])
+    for reply in [revoked, repeated, revoke(script_with(second), "OS-2")] {
+      expect reply.status() == 200 and reply.text_at("revoked_at") == revoked.text_at("revoked_at")
+    }
+
+    id = "key:{first.text_at("id")}"
+    expect credits_in_log(since)
+      == ["permit OS-2 was posted by {id}", "permit OS-2 was revoked by {id}"]
+  })
+}
+
 test "only an admin manages keys, and making one takes their password" {
   with_server(() => {
     office = admin()
