@@ -1057,8 +1057,9 @@ fn office_callers() -> List<Caller> {
 type CallerIndex = Int where 0 <= it <= 2
 type Errand = post | post_no_bridges | post_expired | post_invalid | revoke
 
+// Each is sent twice, since requests that were drawn one by one would seldom repeat.
 data OfficeRequest {
-  caller: CallerIndex,
+  senders: [CallerIndex; 2],
   errand: Errand,
   number: Number,
   has_idempotency_key: Bool,
@@ -1067,10 +1068,10 @@ data OfficeRequest {
 
 type OfficeRequests = List<OfficeRequest> where it.size <= 14
 
-fn OfficeRequest.send(self, callers: [Caller]) -> Reply {
+fn OfficeRequest.send(self, caller: Caller) -> Reply {
   number = @number.printed
   key = if @has_idempotency_key { "{@errand.name}-{number}" } else { "" }
-  client = callers[@caller].client.with_header("idempotency-key", key)
+  client = caller.client.with_header("idempotency-key", key)
   match @errand {
     :post => post_permit(client, number)
     :post_no_bridges => post_permit(client, number, "[]")
@@ -1087,22 +1088,26 @@ test "the log credits each change that an officer can see to the caller who made
 ) {
   with_server(() => {
     callers = office_callers()
+    expect post_permit(callers[0].client, Number.first.printed).status() == 201
     since = checkpoint()
     var credits = List<Text>()
     for request in requests {
-      if request.follows_restart {
-        power_loss()
-        start([])
-      }
+      for sender in request.senders {
+        if request.follows_restart {
+          power_loss()
+          start([])
+        }
 
-      (number, id) = (request.number.printed, callers[request.caller].id)
-      before = status_on_page(number)
-      _ = request.send(callers)
-      if before == "NOT FOUND" and status_on_page(number) != before {
-        credits.push("permit {number} was posted by {id}")
-      }
+        number = request.number.printed
+        before = status_on_page(number)
+        _ = request.send(callers[sender])
+        if status_on_page(number) != before {
+          deed = if before == "NOT FOUND" { "posted" } else { "revoked" }
+          credits.push("permit {number} was {deed} by {callers[sender].id}")
+        }
 
-      expect credits_in_log(since).filter(line => line.contains("posted")) == credits
+        expect credits_in_log(since) == credits
+      }
     }
   })
 }
@@ -1122,6 +1127,36 @@ test "whatever fails, only the caller whose permit was saved is credited with po
     // A crash can come between the save and its line, but then the post gets no reply.
     if not credits.is_empty() or replies.any(reply => reply.end is :status(201)) {
       expect saved.size == 1 and credits == ["permit OS-1 was posted by {saved[0].id}"]
+    }
+  })
+}
+
+test "of several revocations at the same time, the log credits just one" {
+  with_server(() => {
+    callers = office_callers()
+    expect post_permit(callers[0].client, "OS-1").status() == 201
+    since = checkpoint()
+    replies = simulate(only: [], () => tasks.map(callers, caller => revoke(caller.client, "OS-1")))
+    revoked_at = replies[0].text_at("revoked_at")
+    expect replies.all(reply => reply.status() == 200 and reply.text_at("revoked_at") == revoked_at)
+    credits = credits_in_log(since)
+    expect callers.any(caller => credits == ["permit OS-1 was revoked by {caller.id}"])
+  })
+}
+
+test "whatever fails, a revocation is only credited to the caller who made it" {
+  with_server(() => {
+    callers = office_callers()
+    expect post_permit(callers[0].client, "OS-1").status() == 201
+    since = checkpoint()
+    first = simulate(() => revoke(callers[1].client, "OS-1"))
+    was_saved = status_on_page("OS-1") == "REVOKED"
+    expect revoke(callers[2].client, "OS-1").status() == 200
+
+    // As for a post, a line can only be lost along with its reply.
+    credits = credits_in_log(since)
+    if not credits.is_empty() or not was_saved or first.end is :status(200) {
+      expect credits == ["permit OS-1 was revoked by {callers[if was_saved { 1 } else { 2 }].id}"]
     }
   })
 }

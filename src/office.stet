@@ -3,6 +3,7 @@ import error
 import json { Json }
 import tasks
 import server/http { Created, Reply, Request, Response, SignedIn }
+import server/saved_state { Tx }
 import server/sheets
 import server/verbs { Verbs }
 import ./accounts
@@ -43,6 +44,10 @@ fn post(caller: SignedIn<Text>, request: Request, new: NewPermit) -> Response {
   }
 
   database.write(request, caller, (state, tx) => {
+    // There's a line if this is the change that saves the permit, and otherwise none.
+    claim Tx.log_after_commit.calls.size
+      == if (old state).permits.row(new.number) is none { 1 } else { 0 }
+
     state.post(new.number, new.route, new.expires_at)
     tx.log_after_commit("permit {new.number} was posted by {caller.id}")
     Created(Posted { number: new.number, page: "/permits/{new.number}" }).respond()
@@ -55,6 +60,10 @@ fn revoke(caller: SignedIn<Text>, request: Request, number: PermitNumber) -> Res
   claim before State.revoke(_, revoked, _) { revoked == number }
 
   database.write(request, caller, (state, tx) => {
+    // There's a line if this is the change that revokes the permit, and otherwise none.
+    claim Tx.log_after_commit.calls.size
+      == if (old state).permits.row(number) is some(was) and was.revoked_at is none { 1 } else { 0 }
+
     tx.allow_when_full()
     revoked_at = state.revoke(number, tx.now)
     tx.log_after_commit("permit {number} was revoked by {caller.id}")
