@@ -17,7 +17,7 @@
 14. Roads and mileposts never change a permit's stretches.
 15. No page repeats a typed road, or says that a load is on or off its route. If the permit doesn't list the road, or has no roads, the "Looked up" line calls it "the road that was typed".
 16. A lookup's "Looked up" line and its milepost box give exactly the milepost that the answers were found for.
-17. The log credits a post only to the caller whose request saved the permit, and only once.
+17. The log credits a post or a revocation only to the caller whose request made it, and only once.
 18. After a lookup, the form never has a road selected other than the one that was asked for.
 
 ## Other rules
@@ -37,7 +37,7 @@
 - A bridge that's listed twice is crossed twice, and is shown twice.
 - A route may have no bridges. Its page says so, and it has no rows in the sheet.
 - A permit is expired from the moment in `expires_at`, by the server's clock, so setting that back puts it in force again. One that has already expired may still be posted.
-- A permit that's both revoked and expired is shown as revoked. Revoking it again keeps the first time.
+- A permit that's both revoked and expired is shown as revoked. Revoking it again gets 200, with the first time.
 - Pages and the sheet give times in UTC, and pages leave out the seconds. An expiry that falls outside the years 0 to 9999 in UTC is shown as the nearest moment inside them. A permit's page is never cached, and says when it was checked.
 - The NOT FOUND page never repeats what was typed.
 - The page gives each bridge's road and milepost beside its name, in its stretch's list, or in the heading if it's alone. If the permit has roads, a form above the stretches offers each once, in route order, as first spelled.
@@ -57,4 +57,4 @@
 - A new admin may have a password that an earlier one had. The earlier accounts stay shut.
 - If the disk won't save a replacement, the server logs a warning and serves with the earlier admins.
 - Data that already has several admins keeps them until the next new `ADMIN_NAME`.
-- The log names each permit that's posted, each permit or key that's revoked, each admin that's replaced, and who did it. A post that's refused, or only repeats an `idempotency-key`, gets no such line.
+- The log names each permit that's posted, each permit or key that's revoked, each admin that's replaced, and who did it. A request that's refused, that only repeats an `idempotency-key`, or that revokes a permit again, gets no such line.

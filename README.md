@@ -81,7 +81,7 @@ The "Looked up" line spells the road as the permit does. If the permit doesn't l
 
    Check every such line against the office's own records, since an intruder may have used the same key or account as the office. Revoke any permit that they posted, and post any that they revoked again under a new number.
 
-**The office must keep its log for this.** The server writes it to standard error, and keeps no copy. It can also lose a line if the server crashes or its disk fails during that request, or if whatever stores the log is full or falls behind. Posts that an earlier release took aren't in the log at all. So check the sheet against the office's records too, though it leaves out a permit that has no bridges.
+**The office must keep its log for this.** The server writes it to standard error, and keeps no copy. It can also lose a line if the server crashes or its disk fails during that request, or if whatever stores the log is full or falls behind. Posts that an earlier release took aren't in the log at all. So check the sheet against the office's records too, though it leaves out a permit that has no bridges. An earlier release also logged each repeat of a revocation, so if a permit has several of those lines, only the first counts.
 
 If the name isn't new, the password is missing or refused (as one is that's under 8 characters, or very common), or the disk fails, **nobody is locked out.** The server may well start anyway, so don't skip step 2. Mend the cause and start it again.
 
@@ -120,6 +120,7 @@ These rules are proved of the code that merges, searches, writes and saves. The 
 **Saving**
 - A post saves just the number, route and expiry that were read from the request, unrevoked. A revocation only marks the named permit as revoked, and a second one keeps the first time.
 - Both leave every other permit as it was. A post of a number that's taken, or a revocation of one that isn't, fails and changes nothing.
+- The change that saves a permit, or first revokes it, asks for one line in the log. A post of a taken number, or a second revocation, asks for none. What the line says, and that it's written, are only tested.
 - No route removes a permit, changes its route or expiry, or undoes a revocation. This is also checked on every write.
 
 **Access**
@@ -144,7 +145,7 @@ The proofs stop at the edges of a request. Generated routes, and generated runs 
 - That forged credentials and revoked keys are refused, and that only an admin can manage keys.
 - That a new `ADMIN_NAME` ends every earlier password, session and key for good, whole or not at all under crashes and disk faults, and that no other start ends any. Generated runs of restarts check this too.
 - That data from an earlier release opens in the built server. Its two admins work until they're replaced, and its permit with unreadable names shows as it did, says that it has no mileposts, and can be revoked. A permit that was saved with US 1-9 and US 19 has two roads.
-- That posts, revocations and replaced admins are logged, and that a key or a token in a path isn't.
+- That posts, revocations and replaced admins are logged, and that a key or a token in a path isn't. Generated requests, requests at the same time and faults check that a post or a revocation is credited only once, to the caller who made it.
 - That an acknowledged permit or revocation survives crashes and disk faults, and that requests at the same time don't clash.
 - That the largest permit and a lookup with 4,999 answers work in the built server, and that one that's full of 100-bridge permits still gives pages and the sheet, and takes revocations and a new admin.
 

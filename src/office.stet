@@ -10,7 +10,7 @@ import ./accounts
 import ./bridges { PostedRoute }
 import ./permits { PermitNumber }
 import ./sheet { Sheet }
-import ./state { State, database }
+import ./state { Revocation, State, database }
 
 pub fn add_routes(edit router: http.Router<Text>) {
   claim before http.Router.adds(_, route, _) { route.entry is :credential }
@@ -65,8 +65,11 @@ fn revoke(caller: SignedIn<Text>, request: Request, number: PermitNumber) -> Res
       == if (old state).permits.row(number) is some(was) and was.revoked_at is none { 1 } else { 0 }
 
     tx.allow_when_full()
-    revoked_at = state.revoke(number, tx.now)
-    tx.log_after_commit("permit {number} was revoked by {caller.id}")
+    Revocation { revoked_at, is_repeat } = state.revoke(number, tx.now)
+    if not is_repeat {
+      tx.log_after_commit("permit {number} was revoked by {caller.id}")
+    }
+
     http.json_of(200, Revoked { number, revoked_at })
   })
 }

@@ -59,16 +59,19 @@ pub fn State.post(edit self, number: PermitNumber, route: NewRoute, expires_at: 
   @permits.insert(number, Permit { route: bridges.to_route(route), expires_at })
 }
 
-// Returns when the permit was first revoked. Revoking it again changes nothing, so a script can
-// safely retry.
-pub fn State.revoke(edit self, number: PermitNumber, now: Moment) -> Moment {
+// `revoked_at` is when the permit was first revoked.
+pub data Revocation { revoked_at: Moment, is_repeat: Bool }
+
+// Revoking a permit again changes nothing, so a script can safely retry.
+pub fn State.revoke(edit self, number: PermitNumber, now: Moment) -> Revocation {
   claim fails == ((old @permits).row(number) is none)
   claim if fails { identical(self, old self) }
   claim if succeeds {
     (old @permits).row(number) is some(was)
-      and result == (was.revoked_at else now)
+      and result.revoked_at == (was.revoked_at else now)
+      and result.is_repeat == (was.revoked_at is not none)
       and @permits.row(number) is some(saved)
-      and identical(saved, Permit { ..was, revoked_at: result })
+      and identical(saved, Permit { ..was, revoked_at: result.revoked_at })
   }
 
   claim every other: Text {
@@ -76,7 +79,10 @@ pub fn State.revoke(edit self, number: PermitNumber, now: Moment) -> Moment {
   }
 
   permit = error.found(@permits.get(number))
-  if permit.revoked_at is some(earlier) { return earlier }
+  if permit.revoked_at is some(earlier) {
+    return Revocation { revoked_at: earlier, is_repeat: true }
+  }
+
   @permits.put(number, Permit { ..permit, revoked_at: now })
-  now
+  Revocation { revoked_at: now, is_repeat: false }
 }
