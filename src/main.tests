@@ -1350,6 +1350,24 @@ test "a spreadsheet won't run a road, or take it for a date or another number" {
   })
 }
 
+test "a name or a road such as 9 A is marked as text in the sheet, and not on a page" {
+  with_server(() => {
+    office = admin()
+    (text, mark) = each(
+      (each("9 A", "12 P", "1:30 p", "Mar 1 2027 5:00 A", "9 AM"), "'"),
+      (each("9A", "A", "Bridge 9 A", "9 W", "I-80"), ""),
+    )
+
+    route = [
+      model.PostedBridge { ..route_named([text])[0], road: text, milepost: json.Number.of("1") },
+    ]
+    _ = post_and_read(office, "A-1042", route)
+    cell = "{mark}{text}"
+    expect sheet_rows(office)
+      == [sheet_header, "A-1042|2027-03-05T17:00:00Z|1|{cell}|{cell}|1|20|1|0|{cell}|1|{cell}|1"]
+  })
+}
+
 // Both routes have to give the same page.
 fn look_up(road: Str, milepost: Str, number: Str = "os-9") -> Reply {
   ask(number, "road={road.percent_encode()}&milepost={milepost.percent_encode()}")
