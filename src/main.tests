@@ -825,6 +825,36 @@ test "any date or time in a name is marked as text" {
   })
 }
 
+// Every text of up to three of these parts.
+fn name_starts() -> List<Text> {
+  parts: List<Text> = ["", "1", ":", " ", "-", ",", "=", "Mar ", "pm", "9 A", "Bridge ", "€"]
+  starts = parts.flat_map(a => parts.flat_map(b => parts.map(c => "{a}{b}{c}")))
+  Set.of(starts).keys()
+}
+
+test "an A or a P counts as AM or PM just if it ends a cell, after a digit and a space" {
+  with_server(() => {
+    letter = each("A", "a", "P", "p")
+    (ending, same_as) = each(
+      ("0 {letter}", "0 {letter}M"),
+      ("9 {letter}", "9 {letter}m"),
+      ("9{letter}", "9W"),
+      ("9  {letter}", "9  W"),
+      ("9\t{letter}", "9\tW"),
+      ("9-{letter}", "9-W"),
+      ("9: {letter}", "9: W"),
+      ("9 {letter} ", "9 W "),
+      ("9 {letter} 9", "9 W 9"),
+    )
+
+    starts = name_starts()
+    cells = cells_for(starts.flat_map(start => ["{start}{ending}", "{start}{same_as}"]))
+    expect cells.size == 2 * starts.size
+    unlike = cells.chunks(2).filter(pair => pair[0].starts_with("'") != pair[1].starts_with("'"))
+    expect unlike.map(pair => copy pair[0]) == []
+  })
+}
+
 // Excel shows the mark, so it's only put where it's needed.
 test "an ordinary name isn't marked" {
   with_server(() => {
