@@ -50,7 +50,8 @@
 - A permit without roads gets that 400 page too. It also says that the permit has no mileposts and links to the whole route, and its form has a box for the road.
 - A revoked, expired or unknown permit's page is the same whatever place is asked.
 - The page and the sheet list a stretch's lanes in the order of their numbers.
-- The sheet shows the permits as they were when its download began. It has a row for each stretch, by permit number and then along the route. A cell that a spreadsheet would run, or read as another number, a date or a time, starts with a '. Only English names of months are looked for, as in MAR-12.
+- The sheet shows the permits as they were when its download began. It has a row for each stretch, by permit number and then along the route. A cell that a spreadsheet would run, or that has a usual form of another number, a date or a time, starts with a '. Only English names of months are looked for, as in MAR-12.
+- A cell that ends in a digit, a plain space and A or P, in either case, gets a ' if it would with AM or PM there. A spreadsheet may still change a rare name, such as `€5`, unless its column is imported as text.
 - The sheet's last columns are `first_road`, `first_milepost`, `last_road` and `last_milepost`. They're empty for a permit without roads.
 - A key belongs to the office, and works until an admin revokes it or the admins are replaced, even after a change of password.
 - An `ADMIN_NAME` isn't new if it differs from an earlier one only in the case of A to Z, or in spaces around it.

@@ -39,6 +39,8 @@ Permits are kept for good, on disk and in memory. 10,000 permits of 100 bridges 
 
 The sheet is sent as it's written, so it can be larger than memory. A script should check that the download finished, as curl's exit code does, since a server that stops cuts it short.
 
+A name or a road that a spreadsheet would run, or take for a number, a date or a time, starts with a ' in the sheet, as in `'9 A`. A spreadsheet may still change a rare name, such as `€5`, unless its column is imported as text.
+
 Pages need no sign-in, so put a proxy that buffers replies in front of a public server. Without one, a few hundred stalled requests for a very long route can make other pages of over 64 KB get 503.
 
 Once a permit with roads has been posted, an earlier release won't start on the data.
@@ -141,7 +143,7 @@ The proofs stop at the edges of a request. Generated routes, and generated runs 
 - That after any lookup, even one that gets 400, the form has the road that was asked for selected, or else "Choose a road".
 - That a request gets the page of the permit that it names, or the whole sheet, as of the current time, and that a page isn't cached.
 - How times are written, including "Checked at", and the rest of a revoked or expired page's words.
-- That a page's head has no stray words, that NOT FOUND doesn't repeat what was typed, and that a name or a road which a spreadsheet would run, or take for a date, is marked as text.
+- That a page's head has no stray words, that NOT FOUND doesn't repeat what was typed, and that a name or a road which a spreadsheet would run, or take for a date or a time, is marked as text.
 - That forged credentials and revoked keys are refused, and that only an admin can manage keys.
 - That a new `ADMIN_NAME` ends every earlier password, session and key for good, whole or not at all under crashes and disk faults, and that no other start ends any. Generated runs of restarts check this too.
 - That data from an earlier release opens in the built server. Its two admins work until they're replaced, and its permit with unreadable names shows as it did, says that it has no mileposts, and can be revoked. A permit that was saved with US 1-9 and US 19 has two roads.

@@ -127,7 +127,7 @@ fn stretch_line(number: Str, expiry: Str, position: Int, stretch: Stretch) -> Te
 
   // :words doesn't mark a date like MAR-12, and :codes for a whole column would mark I-80 too.
   formats = Column.all.map(column => {
-    may_be_date = column.format is :words and has_only_date_words(cells[Int(column)])
+    may_be_date = column.format is :words and looks_like_date(cells[Int(column)])
     if may_be_date { csv.ColumnFormat.codes } else { column.format }
   })
 
@@ -140,6 +140,12 @@ fn road_cell(bridge: Bridge) -> Text { bridge.place?.road else "" }
 
 fn milepost_cell(bridge: Bridge) -> Text {
   if bridge.place is some(place) { bridges.miles_text(place.milepost) } else { "" }
+}
+
+// A spreadsheet reads 9 A as it does 9 AM.
+fn looks_like_date(cell: Str) -> Bool {
+  ends_in_hour = cell.bytes is [.., '0'..='9', ' ', 'A' | 'a' | 'P' | 'p']
+  if ends_in_hour { has_only_date_words("{cell}M") } else { has_only_date_words(cell) }
 }
 
 const non_letters = ascii_set_where(c => not c.is_letter())
