@@ -122,7 +122,7 @@ These rules are proved of the code that merges, searches, writes and saves. The 
 **Saving**
 - A post saves just the number, route and expiry that were read from the request, unrevoked. A revocation only marks the named permit as revoked, and a second one keeps the first time.
 - Both leave every other permit as it was. A post of a number that's taken, or a revocation of one that isn't, fails and changes nothing.
-- The change that saves a permit, or first revokes it, asks for one line in the log. A post of a taken number, or a second revocation, asks for none. What the line says, and that it's written, are only tested.
+- The change that saves a permit, or first revokes it, asks for one line in the log. A change that finds the number taken, or the permit already revoked, asks for none. What the line says, that it's written, and that no other code logs one, are only tested.
 - No route removes a permit, changes its route or expiry, or undoes a revocation. This is also checked on every write.
 
 **Access**
