@@ -10,18 +10,15 @@ import server/scenarios {
   send_sigterm, served_routes, start, stored_rows, wait,
 }
 import ./model
+import ./scenes/support/callers {
+  Caller, admin, ask_for_key, first_password, log_in, new_key, new_session, start_as,
+}
 
 with scenarios
 
 fn with_server(scenario: fn()) {
-  scenarios.run(main, settings: ["ADMIN_NAME=admin", "ADMIN_PASSWORD=a long password"], scenario)
+  scenarios.run(main, settings: ["ADMIN_NAME=admin", "ADMIN_PASSWORD={first_password}"], scenario)
 }
-
-fn log_in(name: Str = "admin", password: Str = "a long password") -> Reply {
-  anonymous().post("/login", json.object().put("name", name).put("password", password).finish())
-}
-
-fn admin() -> TestClient { as_user("admin").with_login(log_in()) }
 
 // The first two bridges match, though their lanes are listed in different orders.
 const sample_route = `
@@ -349,28 +346,20 @@ test "whatever fails, an acknowledged revocation is kept and a retry succeeds" {
   })
 }
 
-fn new_key(client: TestClient, password: Str = "a long password") -> Reply {
-  client.post("/keys", json.object().put("label", "issuing").put("password", password).finish())
-}
-
-fn script_with(key: Reply) -> TestClient {
-  as_user("script").with_header("authorization", "Bearer {key.text_at("key")}")
-}
-
 test "a key posts and revokes permits until it's revoked itself" {
   with_server(() => {
     office = admin()
     key = new_key(office)
-    script = script_with(key)
+    script = key.client
     expect post_permit(script, "OS-1").status() == 201
     expect revoke(script, "OS-1").status() == 200
 
     listed = office.get("/keys")
-    expect listed.text_at("keys.0.id") == key.text_at("id")
-    expect not listed.contains(key.text_at("key"))
+    expect listed.text_at("keys.0.id") == key.id
+    expect not listed.contains(key.secret)
 
     expect post_permit(script, "OS-2").status() == 201
-    expect office.delete("/keys/{key.text_at("id")}").status() == 204
+    expect office.delete("/keys/{key.id}").status() == 204
     expect post_permit(script, "OS-3").status() == 401
     expect revoke(script, "OS-2").status() == 401
     expect script.get("/stretches.csv").status() == 401
@@ -380,7 +369,7 @@ test "a key posts and revokes permits until it's revoked itself" {
 test "a key that's sent in place of its id isn't logged" {
   with_server(() => {
     office = admin()
-    secret = new_key(office).text_at("key")
+    secret = new_key(office).secret
     since = checkpoint()
     expect office.delete("/keys/{secret}").status() == 404
     expect not since.was_logged(secret)
@@ -391,9 +380,9 @@ test "a key that's sent in place of its id isn't logged" {
 test "no credential is logged, whichever route's path it's put in" {
   with_server(() => {
     since = checkpoint()
-    login = log_in()
-    office = as_user("admin").with_login(login)
-    secrets: List<Text> = [login.text_at("token"), new_key(office).text_at("key")]
+    session = new_session()
+    office = session.client
+    secrets: List<Text> = [session.secret, new_key(office).secret]
     for (method, pattern) in served_routes() {
       if not pattern.contains(":") { continue }
       for path in fill_in_path(pattern, secrets) {
@@ -408,15 +397,14 @@ test "no credential is logged, whichever route's path it's put in" {
 // After a backup is restored, the log says which revocations have to be made again.
 test "each revocation of a permit or a key is logged" {
   with_server(() => {
-    login = log_in()
-    office = as_user("admin").with_login(login)
-    key_id = new_key(office).text_at("id")
+    Caller { id, client: office, .. } = new_session()
+    key_id = new_key(office).id
     expect post_permit(office, "OS-1").status() == 201
     since = checkpoint()
     expect revoke(office, "OS-1").status() == 200 and revoke(office, "OS-2").status() == 404
     expect office.delete("/keys/{key_id}").status() == 204
-    expect since.was_logged("permit OS-1 was revoked by {login.text_at("id")}")
-      and since.was_logged("key {key_id} was revoked by {login.text_at("id")}")
+    expect since.was_logged("permit OS-1 was revoked by {id}")
+      and since.was_logged("key {key_id} was revoked by {id}")
     expect not since.was_logged("OS-2")
   })
 }
@@ -432,24 +420,22 @@ test "the log names the key that posted a permit, but not for a repeat or a refu
     since = checkpoint()
     key = new_key(office)
     credit = "permit OS-666 was posted by key:{office.get("/keys").text_at("keys.0.id")}"
-    script = script_with(key).with_header("idempotency-key", "k")
+    script = key.client.with_header("idempotency-key", "k")
     expect post_permit(script, "OS-666", "[]").status() == 201
     expect credits_in_log(since) == [credit]
 
     second_key = new_key(office)
     expect post_permit(script, "OS-666", "[]").status() == 201
-    expect post_permit(script_with(second_key), "OS-666", "[]").status() == 409
-    expect post_permit(script_with(key), "OS-667", one_bridge(speed_mph: 0)).status() == 400
+    expect post_permit(second_key.client, "OS-666", "[]").status() == 409
+    expect post_permit(key.client, "OS-667", one_bridge(speed_mph: 0)).status() == 400
     expect credits_in_log(since) == [credit]
-    expect not since.was_logged(key.text_at("key"))
-      and not since.was_logged(second_key.text_at("key"))
+    expect not since.was_logged(key.secret) and not since.was_logged(second_key.secret)
   })
 }
 
 test "the log names an admin in the same way for a post and a revocation" {
   with_server(() => {
-    login = log_in()
-    (office, id) = (as_user("admin").with_login(login), login.text_at("id"))
+    Caller { id, client: office, .. } = new_session()
     since = checkpoint()
     expect post_permit(office, "OS-3").status() == 201 and revoke(office, "OS-3").status() == 200
     expect credits_in_log(since)
@@ -462,16 +448,16 @@ test "the log names the key that revoked a permit, and not one that repeats it" 
     office = admin()
     (first, second) = (new_key(office), new_key(office))
     since = checkpoint()
-    expect post_permit(script_with(first), "OS-2").status() == 201
-    revoked = revoke(script_with(first), "OS-2")
-    repeated = revoke(script_with(second), "OS-2")
+    expect post_permit(first.client, "OS-2").status() == 201
+    revoked = revoke(first.client, "OS-2")
+    repeated = revoke(second.client, "OS-2")
     kill()
     start([])
-    for reply in [revoked, repeated, revoke(script_with(second), "OS-2")] {
+    for reply in [revoked, repeated, revoke(second.client, "OS-2")] {
       expect reply.status() == 200 and reply.text_at("revoked_at") == revoked.text_at("revoked_at")
     }
 
-    id = "key:{first.text_at("id")}"
+    id = first.name_in_log
     expect credits_in_log(since)
       == ["permit OS-2 was posted by {id}", "permit OS-2 was revoked by {id}"]
   })
@@ -480,12 +466,12 @@ test "the log names the key that revoked a permit, and not one that repeats it" 
 test "only an admin manages keys, and making one takes their password" {
   with_server(() => {
     office = admin()
-    expect new_key(office, "a wrong password").status() == 403
+    expect ask_for_key(office, "a wrong password").status() == 403
     key = new_key(office)
-    for client in [anonymous(), script_with(key)] {
-      expect new_key(client).status() == 401
+    for client in [anonymous(), key.client] {
+      expect ask_for_key(client).status() == 401
       expect client.get("/keys").status() == 401
-      expect client.delete("/keys/{key.text_at("id")}").status() == 401
+      expect client.delete("/keys/{key.id}").status() == 401
     }
   })
 }
@@ -493,29 +479,25 @@ test "only an admin manages keys, and making one takes their password" {
 test "a new password or a logout ends the admin's session, and not the office's keys" {
   with_server(() => {
     office = admin()
-    script = script_with(new_key(office))
+    script = new_key(office).client
     changed =
       office.post("/password", `{"password":"a long password","new_password":"a longer password"}`)
     expect office.get("/keys").status() == 401
 
     renewed = as_user("admin").with_login(changed)
-    expect new_key(renewed, "a longer password").status() == 201
+    expect ask_for_key(renewed, "a longer password").status() == 201
     expect renewed.post("/logout", "").status() == 204
     expect renewed.get("/keys").status() == 401
     expect post_permit(script, "OS-1").status() == 201
   })
 }
 
-// A setting that's empty counts as not set.
-fn start_as(name: Str, password: Str) { start(["ADMIN_NAME={name}", "ADMIN_PASSWORD={password}"]) }
-
 // Each way that an admin has to act for the office.
-data Access { name: Text, password: Text, session: TestClient, script: TestClient, key_id: Text }
+data Access { name: Text, password: Text, session: TestClient, key: Caller }
 
 fn access_as(name: Str, password: Str) -> Access {
-  session = as_user(name).with_login(log_in(name, password))
-  key = new_key(session, password)
-  Access { name, password, session, script: script_with(key), key_id: key.text_at("id") }
+  session = new_session(name, password).client
+  Access { name, password, key: new_key(session, password), session }
 }
 
 const all_work: List<Int> = [200, 200, 200]
@@ -526,28 +508,28 @@ fn Access.statuses(self) -> List<Int> {
   [
     log_in(@name, @password).status(),
     @session.get("/stretches.csv").status(),
-    @script.get("/stretches.csv").status(),
+    @key.client.get("/stretches.csv").status(),
   ]
 }
 
 test "a new ADMIN_NAME locks out the earlier admin, and their old name doesn't let them back" {
   with_server(() => {
-    stolen = access_as("admin", "a long password")
-    expect post_permit(stolen.script, "OS-1").status() == 201
+    stolen = access_as("admin", first_password)
+    expect post_permit(stolen.key.client, "OS-1").status() == 201
 
     start_as("office2", "a second password")
     expect revoke(stolen.session, "OS-1").status() == 401
-    expect revoke(stolen.script, "OS-1").status() == 401
+    expect revoke(stolen.key.client, "OS-1").status() == 401
     expect stolen.statuses() == none_works
     expect words_on(page_of("OS-1")).starts_with("IN FORCE")
 
-    session = as_user("office2").with_login(log_in("office2", "a second password"))
+    session = new_session("office2", "a second password").client
     expect session.get("/keys").int_at("keys.size") == 0
     office = access_as("office2", "a second password")
-    expect revoke(office.script, "OS-1").status() == 200
+    expect revoke(office.key.client, "OS-1").status() == 200
 
     for old_name in ["admin", "ADMIN", " admin "] {
-      start_as(old_name, "a long password")
+      start_as(old_name, first_password)
       expect stolen.statuses() == none_works and office.statuses() == all_work
     }
   })
@@ -576,20 +558,17 @@ test "a start that adds no admin locks nobody out" {
 
 test "the log names the admin and every key that a new ADMIN_NAME ends" {
   with_server(() => {
-    login = log_in()
-    stolen = as_user("admin").with_login(login)
+    stolen = new_session()
 
     // That's as many as the office can have.
-    keys = List.filled_by(100, _ => new_key(stolen))
+    keys = List.filled_by(100, _ => new_key(stolen.client))
     since = checkpoint()
     start_as("office2", "a second password")
-    new_id = log_in("office2", "a second password").text_at("id")
-    expect since.was_logged(
-      "admin admin ({login.text_at("id")}) was replaced by office2 ({new_id})"
-    )
+    new_id = new_session("office2", "a second password").id
+    expect since.was_logged("admin admin ({stolen.id}) was replaced by office2 ({new_id})")
     for key in keys {
-      expect since.was_logged("key {key.text_at("id")} was revoked by {new_id}")
-      expect not since.was_logged(key.text_at("key"))
+      expect since.was_logged("key {key.id} was revoked by {new_id}")
+      expect not since.was_logged(key.secret)
     }
 
     expect not since.was_logged("a second password")
@@ -619,10 +598,10 @@ type Restarts = List<Restart> where it.size <= 6
 
 test "after any restarts, only the newest admin has any way in" (restarts: Restarts) {
   with_server(() => {
-    var present = access_as("admin", "a long password"), replaced = List<Access>()
-    expect post_permit(present.script, "OS-1").status() == 201
-    expect post_permit(present.script, "OS-2").status() == 201
-    expect revoke(present.script, "OS-2").status() == 200
+    var present = access_as("admin", first_password), replaced = List<Access>()
+    expect post_permit(present.key.client, "OS-1").status() == 201
+    expect post_permit(present.key.client, "OS-2").status() == 201
+    expect revoke(present.key.client, "OS-2").status() == 200
     permits = stored_rows("permits")
 
     for index, restart in restarts {
@@ -643,7 +622,7 @@ test "after any restarts, only the newest admin has any way in" (restarts: Resta
       for earlier in replaced { expect earlier.statuses() == none_works }
       expect present.statuses() == all_work
       listed = present.session.get("/keys")
-      expect listed.int_at("keys.size") == 1 and listed.text_at("keys.0.id") == present.key_id
+      expect listed.int_at("keys.size") == 1 and listed.text_at("keys.0.id") == present.key.id
       expect stored_rows("permits") == permits
 
       if restart.changes_password {
@@ -660,8 +639,8 @@ test "after any restarts, only the newest admin has any way in" (restarts: Resta
 test "whatever fails, the admins are replaced whole or not at all, and another try finishes it" {
   set_time_limit(120s)
   with_server(() => {
-    stolen = access_as("admin", "a long password")
-    expect post_permit(stolen.script, "OS-1").status() == 201
+    stolen = access_as("admin", first_password)
+    expect post_permit(stolen.key.client, "OS-1").status() == 201
     permits = stored_rows("permits")
 
     kill()
@@ -670,7 +649,7 @@ test "whatever fails, the admins are replaced whole or not at all, and another t
       start_as("office2", "a second password")
 
       // If the disk refuses the change, the server goes on as it was, and has to say so.
-      if stolen.script.get("/stretches.csv").end is :status(200) {
+      if stolen.key.client.get("/stretches.csv").end is :status(200) {
         expect since.was_logged("WARNING: the admin can't be added")
       }
 
@@ -692,8 +671,8 @@ test "whatever fails, the admins are replaced whole or not at all, and another t
 
 test "an intruder who keeps calling during the restart gets nothing from the new server" {
   with_server(() => {
-    stolen = access_as("admin", "a long password")
-    expect post_permit(stolen.script, "OS-1").status() == 201
+    stolen = access_as("admin", first_password)
+    expect post_permit(stolen.key.client, "OS-1").status() == 201
     kill()
     simulate(only: [], () => {
       _ = tasks.map_index(4, caller => {
@@ -701,7 +680,7 @@ test "an intruder who keeps calling during the restart gets nothing from the new
         expect becomes_true(10s, () => {
           reply = match caller {
             1 => revoke(stolen.session, "OS-1")
-            2 => revoke(stolen.script, "OS-1")
+            2 => revoke(stolen.key.client, "OS-1")
             else => log_in()
           }
 
@@ -729,7 +708,7 @@ const sheet_header =
 
 test "the sheet has the stretches of every active permit, and of no other" {
   with_server(() => {
-    script = script_with(new_key(admin()))
+    script = new_key(admin()).client
     expect sheet_rows(script) == [sheet_header]
 
     short_route = `[{"name":"Oak Run","speed_mph":20,"lanes":[3],"escorts":1}]`
@@ -989,7 +968,7 @@ fn expect_page(number: Str, posted: ModelPermit?, hour: Int) -> List<Text> {
 
 test "after any action, every page and the sheet agree with a plain model" (actions: Actions) {
   with_server(() => {
-    script = script_with(new_key(admin()))
+    script = new_key(admin()).client
     var permits = Map<Number, ModelPermit>(), hour = 9
     for action in actions {
       match action {
@@ -1072,16 +1051,10 @@ test "posts and revocations at the same time each change only their own permit" 
   })
 }
 
-// `id` is what the log has to call them.
-data Caller { id: Text, client: TestClient }
-
 // The admin, and then two keys.
 fn office_callers() -> List<Caller> {
-  login = log_in()
-  session = as_user("admin").with_login(login)
-  keys = List.filled_by(2, _ => new_key(session))
-  [Caller { id: login.text_at("id"), client: session }]
-    + keys.map(key => Caller { id: "key:{key.text_at("id")}", client: script_with(key) })
+  session = new_session()
+  [session, new_key(session.client), new_key(session.client)]
 }
 
 type CallerIndex = Int where 0 <= it <= 2
@@ -1133,7 +1106,7 @@ test "the log credits each change that an officer can see to the caller who made
         _ = request.send(callers[sender])
         if status_on_page(number) != before {
           deed = if before == "NOT FOUND" { "posted" } else { "revoked" }
-          credits.push("permit {number} was {deed} by {callers[sender].id}")
+          credits.push("permit {number} was {deed} by {callers[sender].name_in_log}")
         }
 
         expect credits_in_log(since) == credits
@@ -1147,16 +1120,16 @@ test "whatever fails, only the caller whose permit was saved is credited with po
     callers = office_callers()
     since = checkpoint()
     replies = simulate(() => tasks.map(callers, caller => {
-      post_permit(caller.client, "OS-1", one_bridge(caller.id))
+      post_permit(caller.client, "OS-1", one_bridge(caller.name_in_log))
     }))
 
     page = page_of("OS-1")
-    saved = callers.filter(caller => page.contains(caller.id))
+    saved = callers.filter(caller => page.contains(caller.name_in_log))
     credits = credits_in_log(since)
 
     // A crash can come between the save and its line, but then the post gets no reply.
     if not credits.is_empty() or replies.any(reply => reply.end is :status(201)) {
-      expect saved.size == 1 and credits == ["permit OS-1 was posted by {saved[0].id}"]
+      expect saved.size == 1 and credits == ["permit OS-1 was posted by {saved[0].name_in_log}"]
     }
   })
 }
@@ -1170,7 +1143,7 @@ test "of several revocations at the same time, the log credits just one" {
     revoked_at = replies[0].text_at("revoked_at")
     expect replies.all(reply => reply.status() == 200 and reply.text_at("revoked_at") == revoked_at)
     credits = credits_in_log(since)
-    expect callers.any(caller => credits == ["permit OS-1 was revoked by {caller.id}"])
+    expect callers.any(caller => credits == ["permit OS-1 was revoked by {caller.name_in_log}"])
   })
 }
 
@@ -1186,7 +1159,8 @@ test "whatever fails, a revocation is only credited to the caller who made it" {
     // As for a post, a line can only be lost along with its reply.
     credits = credits_in_log(since)
     if not credits.is_empty() or not was_saved or first.end is :status(200) {
-      expect credits == ["permit OS-1 was revoked by {callers[if was_saved { 1 } else { 2 }].id}"]
+      expect credits
+        == ["permit OS-1 was revoked by {callers[if was_saved { 1 } else { 2 }].name_in_log}"]
     }
   })
 }
@@ -1902,7 +1876,7 @@ test "a lookup during a revocation gives all its answers or none" {
 // There's only one office, so every "customer" here is the same one, and shares its permits.
 fn set_up_office(name: Str) -> Customer {
   office = admin()
-  script = script_with(new_key(office))
+  script = new_key(office).client
   number = name.upper_ascii()
   for suffix in 1..=2 {
     expect post_permit(script, "{number}-{suffix}").status() == 201
