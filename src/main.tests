@@ -9,7 +9,10 @@ import server/scenarios {
   Reply, TestClient, anonymous, as_user, becomes_true, checkpoint, fill_in_path, kill, power_loss,
   send_sigterm, served_routes, start, stored_rows, wait,
 }
-import ./model
+import ./model { PostedBridge }
+import ./scenes/support/routes {
+  bridge, fast, looping_route, medium, one_stretch_each, sample_route, slow,
+}
 import ./scenes/support/callers {
   Caller, admin, ask_for_key, first_password, log_in, new_key, new_session, start_as,
 }
@@ -20,26 +23,21 @@ fn with_server(scenario: fn()) {
   scenarios.run(main, settings: ["ADMIN_NAME=admin", "ADMIN_PASSWORD={first_password}"], scenario)
 }
 
-// The first two bridges match, though their lanes are listed in different orders.
-const sample_route = `
-  [
-    {"name":"Mill Creek","speed_mph":45,"lanes":[1,2],"escorts":0},
-    {"name":"Elm Street","speed_mph":45,"lanes":[2,1],"escorts":0},
-    {"name":"Green River","speed_mph":10,"lanes":[2],"escorts":2},
-    {"name":"Rail Yard","speed_mph":45,"lanes":[1,2],"escorts":0}
-  ]
-  `
+const usual_expiry = "2027-03-05T17:00:00Z"
 
 fn post_permit(
   client: TestClient,
   number: Str,
-  route: Str = sample_route,
-  expires_at: Str = "2027-03-05T17:00:00Z",
+  route: [PostedBridge] = sample_route,
+  expires_at: Str = usual_expiry,
 ) -> Reply {
-  client.post(
-    "/permits",
-    "\{\"number\":\"{number}\",\"expires_at\":\"{expires_at}\",\"route\":{route}}",
-  )
+  post_json(client, number, json.encode(route), expires_at)
+}
+
+// For a route that `bridge` can't build, such as one with a null or a field that's sent twice.
+fn post_json(client: TestClient, number: Str, route: Str, expires_at: Str = usual_expiry) -> Reply {
+  permit = json.object().put("number", number).put("expires_at", expires_at).raw("route", route)
+  client.post("/permits", permit.finish())
 }
 
 test "a permit survives a crash, and its number can't be used again" {
@@ -48,7 +46,7 @@ test "a permit survives a crash, and its number can't be used again" {
     expect post_permit(office, "OS-1").status() == 201
     kill()
     start([])
-    again = post_permit(office, "OS-1", "[]")
+    again = post_permit(office, "OS-1", [])
     expect again.status() == 409 and again.contains("number_taken")
   })
 }
@@ -73,47 +71,40 @@ test "a permit that makes no sense is refused" {
       expect post_permit(office, number).status() == 400
     }
 
-    for bridge in [
-      `{"name":" ","speed_mph":45,"lanes":[1],"escorts":0}`,
-      `{"name":"A","speed_mph":0,"lanes":[1],"escorts":0}`,
-      `{"name":"A","speed_mph":45,"lanes":[],"escorts":0}`,
-      `{"name":"A","speed_mph":45,"lanes":[0],"escorts":0}`,
-      `{"name":"A","speed_mph":45,"lanes":[1,1],"escorts":0}`,
-      `{"name":"A","speed_mph":45,"lanes":[1],"escorts":-1}`,
-      `{"name":"A","speed_mph":45,"lanes":[1]}`,
-      `{"name":"A","speed_mph":45,"lanes":[1],"escorts":0,"daylight_only":true}`,
+    for senseless in [
+      bridge(" "),
+      bridge(speed_mph: 0),
+      bridge(lanes: []),
+      bridge(lanes: [0]),
+      bridge(lanes: [1, 1]),
+      bridge(escorts: -1),
     ] {
-      expect post_permit(office, "OS-1", "[{bridge}]").status() == 400
+      expect post_permit(office, "OS-1", [senseless]).status() == 400
     }
 
-    expect post_permit(office, "OS-1", "null").status() == 400
+    expect post_json(office, "OS-1", "null").status() == 400
     expect post_permit(office, "OS-1", expires_at: "2027-03-05").status() == 400
     expect stored_rows("permits").is_empty()
   })
-}
-
-fn one_bridge(name: Str = "A", speed_mph: Int = 45, lanes: [Int] = [1], escorts: Int = 0) -> Text {
-  bridge = json.object().put("name", name).put("speed_mph", speed_mph).put("lanes", lanes)
-  "[{bridge.put("escorts", escorts).finish()}]"
 }
 
 test "a bridge at each limit is accepted, and one just past it is refused" {
   with_server(() => {
     office = admin()
     for index, (field, at_limit, past_limit) in [
-      ("speed_mph", one_bridge(speed_mph: 1), one_bridge(speed_mph: 0)),
-      ("speed_mph", one_bridge(speed_mph: 200), one_bridge(speed_mph: 201)),
-      ("lanes[0]", one_bridge(lanes: [1]), one_bridge(lanes: [0])),
-      ("lanes[1]", one_bridge(lanes: [1, 32]), one_bridge(lanes: [1, 33])),
-      ("escorts", one_bridge(escorts: 0), one_bridge(escorts: -1)),
-      ("escorts", one_bridge(escorts: 100), one_bridge(escorts: 101)),
-      ("name", one_bridge("A"), one_bridge("")),
-      ("name", one_bridge("A".repeat(200)), one_bridge("A".repeat(201))),
-      ("name", one_bridge("í".repeat(200)), one_bridge("í".repeat(201))),
+      ("speed_mph", bridge(speed_mph: 1), bridge(speed_mph: 0)),
+      ("speed_mph", bridge(speed_mph: 200), bridge(speed_mph: 201)),
+      ("lanes[0]", bridge(lanes: [1]), bridge(lanes: [0])),
+      ("lanes[1]", bridge(lanes: [1, 32]), bridge(lanes: [1, 33])),
+      ("escorts", bridge(escorts: 0), bridge(escorts: -1)),
+      ("escorts", bridge(escorts: 100), bridge(escorts: 101)),
+      ("name", bridge("A"), bridge("")),
+      ("name", bridge("A".repeat(200)), bridge("A".repeat(201))),
+      ("name", bridge("í".repeat(200)), bridge("í".repeat(201))),
     ] {
-      refused = post_permit(office, "OS-{index}", past_limit)
+      refused = post_permit(office, "OS-{index}", [past_limit])
       expect refused.status() == 400 and refused.text_at("field") == "route[0].{field}"
-      expect post_permit(office, "OS-{index}", at_limit).status() == 201
+      expect post_permit(office, "OS-{index}", [at_limit]).status() == 201
     }
 
     for number in ["9", "9".repeat(40)] { expect post_permit(office, number).status() == 201 }
@@ -123,16 +114,18 @@ test "a bridge at each limit is accepted, and one just past it is refused" {
 test "no condition is dropped, rounded or guessed" {
   with_server(() => {
     office = admin()
-    for bridge in [
+    for malformed in [
       `{"speed_mph":45,"lanes":[1],"escorts":0}`,
       `{"name":"A","lanes":[1],"escorts":0}`,
       `{"name":"A","speed_mph":45,"escorts":0}`,
+      `{"name":"A","speed_mph":45,"lanes":[1]}`,
+      `{"name":"A","speed_mph":45,"lanes":[1],"escorts":0,"daylight_only":true}`,
       `{"name":"A","speed_mph":5,"speed_mph":45,"lanes":[1],"escorts":0}`,
       `{"name":"A","speed_mph":45.5,"lanes":[1],"escorts":0}`,
       `{"name":"A","speed_mph":45,"lanes":[257],"escorts":0}`,
       `{"name":"A","speed_mph":45,"lanes":[1],"escorts":null}`,
     ] {
-      expect post_permit(office, "OS-1", "[{bridge}]").status() == 400
+      expect post_json(office, "OS-1", "[{malformed}]").status() == 400
     }
 
     for permit in [
@@ -227,15 +220,14 @@ test "the NOT FOUND page is the same whatever was typed" {
 
 test "a route with no bridges has a page that says so" {
   with_server(() => {
-    expect post_permit(admin(), "OS-1", "[]").status() == 201
+    expect post_permit(admin(), "OS-1", []).status() == 201
     expect page_of("OS-1").contains("This route crosses no bridges.")
   })
 }
 
 test "a bridge's name can't add markup to the page" {
   with_server(() => {
-    route = `[{"name":"<h1>REVOKED</h1>","speed_mph":45,"lanes":[1],"escorts":0}]`
-    expect post_permit(admin(), "OS-1", route).status() == 201
+    expect post_permit(admin(), "OS-1", [bridge("<h1>REVOKED</h1>")]).status() == 201
     page = page_of("OS-1")
     expect page.body.contains("&lt;h1&gt;REVOKED") and not page.body.contains("<h1>REVOKED")
   })
@@ -421,13 +413,13 @@ test "the log names the key that posted a permit, but not for a repeat or a refu
     key = new_key(office)
     credit = "permit OS-666 was posted by key:{office.get("/keys").text_at("keys.0.id")}"
     script = key.client.with_header("idempotency-key", "k")
-    expect post_permit(script, "OS-666", "[]").status() == 201
+    expect post_permit(script, "OS-666", []).status() == 201
     expect credits_in_log(since) == [credit]
 
     second_key = new_key(office)
-    expect post_permit(script, "OS-666", "[]").status() == 201
-    expect post_permit(second_key.client, "OS-666", "[]").status() == 409
-    expect post_permit(key.client, "OS-667", one_bridge(speed_mph: 0)).status() == 400
+    expect post_permit(script, "OS-666", []).status() == 201
+    expect post_permit(second_key.client, "OS-666", []).status() == 409
+    expect post_permit(key.client, "OS-667", [bridge(speed_mph: 0)]).status() == 400
     expect credits_in_log(since) == [credit]
     expect not since.was_logged(key.secret) and not since.was_logged(second_key.secret)
   })
@@ -711,7 +703,7 @@ test "the sheet has the stretches of every active permit, and of no other" {
     script = new_key(admin()).client
     expect sheet_rows(script) == [sheet_header]
 
-    short_route = `[{"name":"Oak Run","speed_mph":20,"lanes":[3],"escorts":1}]`
+    short_route = [bridge("Oak Run", speed_mph: 20, lanes: [3], escorts: 1)]
     expect post_permit(script, "OS-4", short_route).status() == 201
     expect post_permit(script, "OS-3").status() == 201
     expect post_permit(script, "OS-2", expires_at: "2027-03-01T10:00:00Z").status() == 201
@@ -744,7 +736,7 @@ test "the sheet is a download that Excel reads as UTF-8, and isn't cached" {
 test "the page and the sheet list lanes in the order of their numbers" {
   with_server(() => {
     office = admin()
-    expect post_permit(office, "OS-1", one_bridge(lanes: [10, 32, 2, 1])).status() == 201
+    expect post_permit(office, "OS-1", [bridge("A", lanes: [10, 32, 2, 1])]).status() == 201
     expect words_on(page_of("OS-1")).contains("| Allowed lanes | 1 or 2 or 10 or 32 |")
     expect sheet_rows(office)
       == [sheet_header, "OS-1|2027-03-05T17:00:00Z|1|A|A|1|45|1 or 2 or 10 or 32|0||||"]
@@ -754,12 +746,7 @@ test "the page and the sheet list lanes in the order of their numbers" {
 test "a bridge's name can't run as a formula or break its row" {
   with_server(() => {
     office = admin()
-    route = `
-      [
-        {"name":"=1+1","speed_mph":45,"lanes":[1],"escorts":0},
-        {"name":"Río \"A\",\nnorth","speed_mph":45,"lanes":[1],"escorts":0}
-      ]
-      `
+    route = [bridge("=1+1"), bridge("Río \"A\",\nnorth")]
     expect post_permit(office, "OS-1", route).status() == 201
     expect sheet_rows(office)
       == [sheet_header, "OS-1|2027-03-05T17:00:00Z|1|'=1+1|Río \"A\",\nnorth|2|45|1|0||||"]
@@ -769,23 +756,16 @@ test "a bridge's name can't run as a formula or break its row" {
 test "a spreadsheet won't take a permit's number or a bridge's name for a date" {
   with_server(() => {
     office = admin()
-    expect post_permit(office, "OCT-2041", one_bridge("MAR-4-11")).status() == 201
+    expect post_permit(office, "OCT-2041", [bridge("MAR-4-11")]).status() == 201
     expect sheet_rows(office)
       == [sheet_header, "'OCT-2041|2027-03-05T17:00:00Z|1|'MAR-4-11|'MAR-4-11|1|45|1|0||||"]
-  })
-}
-
-// No two neighbors match, so each bridge has a stretch and a row of its own.
-fn route_named(names: [Text]) -> List<model.PostedBridge> {
-  List.filled_by(names.size, i => {
-    model.PostedBridge { name: names[i], speed_mph: 20 + i % 2, lanes: [1], escorts: 0 }
   })
 }
 
 // The cell that the sheet has for each of these bridges' names.
 fn cells_for(names: [Text]) -> List<Text> {
   office = admin()
-  expect post_permit(office, "OS-1", json.encode(route_named(names))).status() == 201
+  expect post_permit(office, "OS-1", one_stretch_each(names)).status() == 201
   csv.rows(office.get("/stretches.csv").body, ',')[1..].map(row => copy row[3])
 }
 
@@ -862,7 +842,7 @@ test "a name that can't be read is refused, and the reply says which it is" {
       "A\u{0}B",
       "A\u{9f}B",
     ] {
-      refused = post_permit(office, "OS-2", json.encode(route_named(["Elm St", name])))
+      refused = post_permit(office, "OS-2", one_stretch_each(["Elm St", name]))
       expect refused.status() == 400 and refused.text_at("field") == "route[1].name"
       expect words_on(page_of("OS-2")).starts_with("NOT FOUND")
     }
@@ -872,8 +852,9 @@ test "a name that can't be read is refused, and the reply says which it is" {
 test "a name that can be read is shown as it was posted, in any script" {
   with_server(() => {
     office = admin()
-    route = route_named(["Mill\u{200b} Creek", "\u{200e}Mill", "A\tB\nC", "Río 橋", "גשר הירדן"])
-    expect post_permit(office, "OS-2", json.encode(route)).status() == 201
+    route =
+      one_stretch_each(["Mill\u{200b} Creek", "\u{200e}Mill", "A\tB\nC", "Río 橋", "גשר הירדן"])
+    expect post_permit(office, "OS-2", route).status() == 201
     shown = model.stretches_on(page_of("OS-2").body)
     model.expect_route(shown, route)
     expect model.rows_in(office.get("/stretches.csv").body)
@@ -889,7 +870,7 @@ test "any route is saved as posted if all its names can be read, and else not at
   with_server(() => {
     office = admin()
     names = recipes.map(recipe => model.name_from(recipe))
-    reply = post_permit(office, "OS-1", json.encode(route_named(names)))
+    reply = post_permit(office, "OS-1", one_stretch_each(names))
     if names.find_where(name => not model.can_be_read(name)) is some(first) {
       expect reply.status() == 400 and reply.text_at("field") == "route[{first}].name"
       expect stored_rows("permits").is_empty()
@@ -910,7 +891,7 @@ test "any route reads back from its page, and the sheet agrees" (recipes: RouteR
     for index, recipe in recipes {
       number = "OS-{index}"
       route = model.route_from(recipe)
-      expect post_permit(office, number, json.encode(route)).status() == 201
+      expect post_permit(office, number, route).status() == 201
       shown = model.stretches_on(page_of(number).body)
       model.expect_route(shown, route)
       rows.append(model.rows_matching(shown, number, "2027-03-05T17:00:00Z"))
@@ -932,7 +913,7 @@ type ExpiryHour = Int where 8 <= it <= 12
 type Action = post(Number, model.RouteRecipe, ExpiryHour) | revoke(Number) | next_hour | power_loss
 type Actions = List<Action> where it.size <= 14
 
-data ModelPermit { route: List<model.PostedBridge>, expiry_hour: Int, revoked_hour: Int? = none }
+data ModelPermit { route: List<PostedBridge>, expiry_hour: Int, revoked_hour: Int? = none }
 
 fn ModelPermit.expires_at(self) -> Text { "2027-03-01T{@expiry_hour.zero_pad(2)}:30:00Z" }
 
@@ -974,8 +955,7 @@ test "after any action, every page and the sheet agree with a plain model" (acti
       match action {
         :post(number, recipe, expiry_hour) => {
           permit = ModelPermit { route: model.route_from(recipe), expiry_hour }
-          reply =
-            post_permit(script, number.printed, json.encode(permit.route), permit.expires_at())
+          reply = post_permit(script, number.printed, permit.route, permit.expires_at())
           expect reply.status() == if permits.has(number) { 409 } else { 201 }
           if not permits.has(number) { permits[number] = permit }
         }
@@ -1010,15 +990,18 @@ test "after any action, every page and the sheet agree with a plain model" (acti
 test "a long route with every speed, lane and count of escorts reads back until it ends" {
   with_server(() => {
     office = admin()
-    route = List.filled_by(400, i => model.PostedBridge {
-      name: "Creek {i}",
-      speed_mph: i / 2 + 1,
-      lanes: [32 - i / 2 % 32, i / 2 % 32 + 1],
-      escorts: i / 2 % 101,
-    })
+    route = List.filled_by(
+      400,
+      i => bridge(
+        "Creek {i}",
+        speed_mph: i / 2 + 1,
+        lanes: [32 - i / 2 % 32, i / 2 % 32 + 1],
+        escorts: i / 2 % 101,
+      ),
+    )
 
     for number in ["OS-1", "OS-2"] {
-      expect post_permit(office, number, json.encode(route), "2027-03-01T09:30:00Z").status() == 201
+      expect post_permit(office, number, route, "2027-03-01T09:30:00Z").status() == 201
     }
 
     expect revoke(office, "OS-2").status() == 200
@@ -1040,7 +1023,7 @@ test "posts and revocations at the same time each change only their own permit" 
     untouched = page_of("OS-2").body
     statuses = simulate(only: [], () => tasks.map_index(3, caller => match caller {
       0 => revoke(office, "OS-1").status()
-      else => post_permit(office, "OS-3", one_bridge("Creek {caller}")).status()
+      else => post_permit(office, "OS-3", [bridge("Creek {caller}")]).status()
     }))
 
     expect statuses == [200, 201, 409] or statuses == [200, 409, 201]
@@ -1077,9 +1060,9 @@ fn OfficeRequest.send(self, caller: Caller) -> Reply {
   client = caller.client.with_header("idempotency-key", key)
   match @errand {
     :post => post_permit(client, number)
-    :post_no_bridges => post_permit(client, number, "[]")
+    :post_no_bridges => post_permit(client, number, [])
     :post_expired => post_permit(client, number, expires_at: "2027-02-01T00:00:00Z")
-    :post_invalid => post_permit(client, number, "[{mill},{bridge_with("")}]")
+    :post_invalid => post_permit(client, number, [bridge("Mill", "I-80", "10"), bridge("Elm")])
     :revoke => revoke(client, number)
   }
 }
@@ -1120,7 +1103,7 @@ test "whatever fails, only the caller whose permit was saved is credited with po
     callers = office_callers()
     since = checkpoint()
     replies = simulate(() => tasks.map(callers, caller => {
-      post_permit(caller.client, "OS-1", one_bridge(caller.name_in_log))
+      post_permit(caller.client, "OS-1", [bridge(caller.name_in_log)])
     }))
 
     page = page_of("OS-1")
@@ -1220,46 +1203,43 @@ test "whatever looks like a permit's number finds that permit, and nothing else 
   })
 }
 
-const mill = `{"name":"Mill","road":"I-80","milepost":10,"speed_mph":45,"lanes":[1,2],"escorts":0}`
+const mill = bridge("Mill", "I-80", "10", lanes: [1, 2])
 
-// `fields` is more of the bridge's JSON, with a comma after each field.
-fn bridge_with(fields: Str) -> Text {
-  "\{{fields}\"name\":\"Elm\",\"speed_mph\":45,\"lanes\":[1],\"escorts\":0}"
-}
+const with_null_place =
+  `{"road":null,"milepost":null,"name":"Elm","speed_mph":45,"lanes":[1],"escorts":0}`
 
-fn bridge_at(road: Str, milepost: Str) -> Text {
-  bridge_with("\"road\":{json.quote(road)},\"milepost\":{milepost},")
-}
+const with_quoted_milepost =
+  `{"road":"I-80","milepost":"12","name":"Elm","speed_mph":45,"lanes":[1],"escorts":0}`
 
 test "a road or a milepost that's missing or wrong is refused, and the reply says which it is" {
   with_server(() => {
     office = admin()
     for (field, second) in [
-      ("road", bridge_with("")),
-      ("road", bridge_with(`"road":null,"milepost":null,`)),
-      ("road", bridge_with(`"milepost":12,`)),
-      ("milepost", bridge_with(`"road":"I-80",`)),
-      ("road", bridge_at("", "12")),
-      ("road", bridge_at(" - ", "12")),
-      ("road", bridge_at("A".repeat(41), "12")),
-      ("road", bridge_at("I-\u{202e}08", "12")),
-      ("milepost", bridge_at("I-80", "-0.001")),
-      ("milepost", bridge_at("I-80", "10000")),
-      ("milepost", bridge_at("I-80", "1.2345")),
-      ("milepost", bridge_at("I-80", "1e400")),
-      ("milepost", bridge_at("I-80", `"12"`)),
+      ("road", json.encode(bridge())),
+      ("road", with_null_place),
+      ("road", json.encode(bridge(milepost: "12"))),
+      ("milepost", json.encode(bridge(road: "I-80"))),
+      ("road", json.encode(bridge("Elm", "", "12"))),
+      ("road", json.encode(bridge("Elm", " - ", "12"))),
+      ("road", json.encode(bridge("Elm", "A".repeat(41), "12"))),
+      ("road", json.encode(bridge("Elm", "I-\u{202e}08", "12"))),
+      ("milepost", json.encode(bridge("Elm", "I-80", "-0.001"))),
+      ("milepost", json.encode(bridge("Elm", "I-80", "10000"))),
+      ("milepost", json.encode(bridge("Elm", "I-80", "1.2345"))),
+      ("milepost", json.encode(bridge("Elm", "I-80", "1e400"))),
+      ("milepost", with_quoted_milepost),
     ] {
-      refused = post_permit(office, "OS-10", "[{mill},{second}]")
+      refused = post_json(office, "OS-10", "[{json.encode(mill)},{second}]")
       expect refused.status() == 400 and refused.text_at("field") == "route[1].{field}"
       expect words_on(page_of("OS-10")).starts_with("NOT FOUND")
     }
 
     for (number, second) in [
-      ("OS-10", bridge_at("I-80", "0")),
-      ("OS-11", bridge_at("I-80", "9999.999")),
-      ("OS-12", bridge_at("í".repeat(40), "1.2340")),
+      ("OS-10", bridge("Elm", "I-80", "0")),
+      ("OS-11", bridge("Elm", "I-80", "9999.999")),
+      ("OS-12", bridge("Elm", "í".repeat(40), "1.2340")),
     ] {
-      expect post_permit(office, number, "[{mill},{second}]").status() == 201
+      expect post_permit(office, number, [mill, second]).status() == 201
     }
   })
 }
@@ -1267,39 +1247,22 @@ test "a road or a milepost that's missing or wrong is refused, and the reply say
 test "once any bridge has a road or a milepost, the first that's missing is named" {
   with_server(() => {
     office = admin()
-    for (field, route) in [
-      ("route[0].road", "[{bridge_with("")},{mill}]"),
-      ("route[0].road", "[{bridge_with(`"milepost":12,`)}]"),
-      ("route[0].milepost", "[{bridge_with(`"road":"I-80",`)}]"),
-      ("route[2].road", "[{mill},{mill},{bridge_with("")},{bridge_with("")}]"),
-    ] {
+    cases: List<(Text, List<PostedBridge>)> = [
+      ("route[0].road", [bridge(), mill]),
+      ("route[0].road", [bridge(milepost: "12")]),
+      ("route[0].milepost", [bridge(road: "I-80")]),
+      ("route[2].road", [mill, mill, bridge(), bridge()]),
+    ]
+
+    for (field, route) in cases {
       refused = post_permit(office, "OS-1", route)
       expect refused.status() == 400 and refused.text_at("field") == field
     }
 
     expect stored_rows("permits").is_empty()
-    nulls = bridge_with(`"road":null,"milepost":null,`)
-    expect post_permit(office, "OS-1", "[{nulls}]").status() == 201
+    expect post_json(office, "OS-1", "[{with_null_place}]").status() == 201
   })
 }
-
-// It leaves I-80 for US-6, and comes back along I-80 the other way.
-const looping_route = `
-  [
-    {"name":"Mill","road":"I-80","milepost":10,"speed_mph":45,"lanes":[1,2],"escorts":0},
-    {"name":"Elm","road":"I-80","milepost":14.5,"speed_mph":45,"lanes":[1,2],"escorts":0},
-    {"name":"Green","road":"I-80","milepost":20.25,"speed_mph":10,"lanes":[2],"escorts":2},
-    {"name":"Oak","road":"US-6","milepost":88,"speed_mph":10,"lanes":[2],"escorts":2},
-    {"name":"Ash","road":"US-6","milepost":80.00,"speed_mph":30,"lanes":[1],"escorts":1},
-    {"name":"Green West","road":"i 80","milepost":20.25,"speed_mph":30,"lanes":[1],"escorts":1},
-    {"name":"Pine","road":"I-80","milepost":13,"speed_mph":45,"lanes":[1,2],"escorts":0}
-  ]
-  `
-
-// These are the conditions in that route, as a page gives them.
-const fast = "Speed limit | 45 mph | Allowed lanes | 1 or 2 | Escorts | 0"
-const slow = "Speed limit | 10 mph | Allowed lanes | 2 | Escorts | 2"
-const medium = "Speed limit | 30 mph | Allowed lanes | 1 | Escorts | 1"
 
 const form_words = "Road | I-80 | US-6 | Milepost | Look up"
 
@@ -1349,7 +1312,7 @@ test "a spreadsheet won't run a road, or take it for a date or another number" {
   with_server(() => {
     office = admin()
     road = each("=1+1", "MAR-12", "3-4", "007", "1E5")
-    expect post_permit(office, "OS-1", "[{bridge_at(road, "100")}]").status() == 201
+    expect post_permit(office, "OS-1", [bridge("Elm", road, "100")]).status() == 201
     expect sheet_rows(office)[1].ends_with("|'{road}|100|'{road}|100")
   })
 }
@@ -1362,10 +1325,7 @@ test "a name or a road such as 9 A is marked as text in the sheet, and not on a 
       (each("9A", "A", "Bridge 9 A", "9 W", "I-80"), ""),
     )
 
-    route = [
-      model.PostedBridge { ..route_named([text])[0], road: text, milepost: json.Number.of("1") },
-    ]
-    _ = post_and_read(office, "A-1042", route)
+    _ = post_and_read(office, "A-1042", [bridge(text, text, "1", speed_mph: 20)])
     cell = "{mark}{text}"
     expect sheet_rows(office)
       == [sheet_header, "A-1042|2027-03-05T17:00:00Z|1|{cell}|{cell}|1|20|1|0|{cell}|1|{cell}|1"]
@@ -1509,12 +1469,11 @@ test "a lookup's line spells the road as the permit first does, and never as it 
 
 test "US 1-9 and US 19 are different roads" {
   with_server(() => {
-    route = `
-      [
-        {"name":"Pulaski","road":"US 1-9","milepost":50,"speed_mph":45,"lanes":[1,2],"escorts":0},
-        {"name":"Gulf","road":"US 19","milepost":10,"speed_mph":20,"lanes":[1],"escorts":2}
-      ]
-      `
+    route = [
+      bridge("Pulaski", "US 1-9", "50", lanes: [1, 2]),
+      bridge("Gulf", "US 19", "10", speed_mph: 20, escorts: 2),
+    ]
+
     expect post_permit(admin(), "OS-19", route).status() == 201
     expect road_list(page_of("OS-19")) == ["US 1-9", "US 19"]
 
@@ -1541,7 +1500,7 @@ test "US 1-9 and US 19 are different roads" {
 
 test "a road can't add markup to a lookup's line" {
   with_server(() => {
-    expect post_permit(admin(), "OS-12", "[{bridge_at("A&B <Loop>", "0")}]").status() == 201
+    expect post_permit(admin(), "OS-12", [bridge("Elm", "A&B <Loop>", "0")]).status() == 201
     page = look_up("A&B <Loop>", "0", "OS-12")
     expect page.status() == 200
     expect page.body.contains("<main><p>Looked up: A&amp;B &lt;Loop&gt;, milepost 0</p><section>")
@@ -1605,7 +1564,7 @@ test "a revoked, expired or unknown permit's page is the same whatever place is 
 
 test "a permit without roads gives its whole page, and says that it has no mileposts" {
   with_server(() => {
-    expect post_permit(admin(), "OS-9", each(sample_route, "[]")).status() == 201
+    expect post_permit(admin(), "OS-9", each(sample_route, List<PostedBridge>())).status() == 201
     whole = main_words(page_of("OS-9"))
     page = look_up("I-80", "12")
     line = "Looked up: the road that was typed, milepost 12"
@@ -1681,7 +1640,7 @@ test "a lookup's form gives the same page if it's sent untouched" {
   with_server(() => {
     office = admin()
     expect post_permit(office, "OS-9", looping_route).status() == 201
-    expect post_permit(office, "OS-12", "[{bridge_at("A&B <Loop>", "0")}]").status() == 201
+    expect post_permit(office, "OS-12", [bridge("Elm", "A&B <Loop>", "0")]).status() == 201
     milepost = each("084.50", ".5", "0", "100", "20.250", " 14.5\u{200b}", "9999.999")
     for (number, road) in [("OS-9", "US-6"), ("OS-9", "i80"), ("OS-12", "A&B <Loop>")] {
       page = look_up(road, milepost, number)
@@ -1690,13 +1649,11 @@ test "a lookup's form gives the same page if it's sent untouched" {
   })
 }
 
-const two_roads = `
-  [
-    {"name":"Mill","road":"I-80","milepost":10,"speed_mph":45,"lanes":[1,2],"escorts":0},
-    {"name":"Elm","road":"I-80","milepost":14.5,"speed_mph":45,"lanes":[1,2],"escorts":0},
-    {"name":"Oak","road":"US-6","milepost":88,"speed_mph":10,"lanes":[2],"escorts":2}
-  ]
-  `
+const two_roads = [
+  bridge("Mill", "I-80", "10", lanes: [1, 2]),
+  bridge("Elm", "I-80", "14.5", lanes: [1, 2]),
+  bridge("Oak", "US-6", "88", speed_mph: 10, lanes: [2], escorts: 2),
+]
 
 // The choices in a page's list of roads, with a * before any that's selected.
 fn road_list(page: Reply) -> List<Text> {
@@ -1751,15 +1708,15 @@ test "the front page's form has an optional road and milepost" {
 fn post_and_read(
   office: TestClient,
   number: Str,
-  route: [model.PostedBridge],
+  route: [PostedBridge],
 ) -> List<model.ShownStretch> {
-  expect post_permit(office, number, json.encode(route)).status() == 201
+  expect post_permit(office, number, route).status() == 201
   shown = model.stretches_on(page_of(number).body)
   model.expect_route(shown, route)
   shown
 }
 
-fn expect_lookups(route: [model.PostedBridge], roads: [Str], mileposts: [Str]) {
+fn expect_lookups(route: [PostedBridge], roads: [Str], mileposts: [Str]) {
   shown = post_and_read(admin(), "OS-9", route)
   offered = model.roads_to_offer(route).join(" | ")
   expect main_words(page_of("OS-9"))
@@ -1811,7 +1768,7 @@ test "after any lookup, a browser shows the road that was asked for, or else ask
   if steps.is_empty() { return }
   with_server(() => {
     route = model.route_from(model.RouteRecipe { steps, has_roads: true })
-    expect post_permit(admin(), "OS-9", json.encode(route)).status() == 201
+    expect post_permit(admin(), "OS-9", route).status() == 201
     offered = model.roads_to_offer(route).map(it => (copy it, copy it))
     for (road_field, asked) in road_fields() {
       listed = if asked is some(road) { model.as_listed(route, road) } else { none }
@@ -1832,14 +1789,17 @@ test "after any lookup, a browser shows the road that was asked for, or else ask
 // Generated routes tend to be short, and to change roads often.
 test "lookups agree with the whole page on a long route that doubles back" {
   with_server(() => {
-    route = List.filled_by(120, i => model.PostedBridge {
-      name: "Creek {i}",
-      speed_mph: 1 + i / 3 * 5,
-      lanes: [1 + i / 7],
-      escorts: i / 11,
-      road: model.Road.all[i / 10 % 5].spelling,
-      milepost: json.Number.of("{(i % 23 - 11).abs() * 2}.5"),
-    })
+    route = List.filled_by(
+      120,
+      i => bridge(
+        "Creek {i}",
+        model.Road.all[i / 10 % 5].spelling,
+        "{(i % 23 - 11).abs() * 2}.5",
+        speed_mph: 1 + i / 3 * 5,
+        lanes: [1 + i / 7],
+        escorts: i / 11,
+      ),
+    )
 
     mileposts = List.filled_by(50, i => "{i / 2}.{i % 2 * 5}")
     expect_lookups(route, ["I80", "i-8"], mileposts.map(it => it[..]))
