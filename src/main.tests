@@ -10,6 +10,7 @@ import server/scenarios {
   send_sigterm, served_routes, start, stored_rows, wait,
 }
 import ./model { PostedBridge }
+import ./model/forms { Form, form_on }
 import ./scenes/support/routes {
   bridge, fast, looping_route, medium, one_stretch_each, sample_route, slow,
 }
@@ -143,9 +144,16 @@ test "no condition is dropped, rounded or guessed" {
 
 fn page_of(number: Str) -> Reply { anonymous().get("/permits/{number}") }
 
-// What an officer reads on a page, from top to bottom, with a | between its parts.
+// What an officer reads on a page, from top to bottom, with a | between its parts. A form is given
+// as "(form)", and `form_on` reads what's in it.
 fn words_on(page: Reply) -> Text {
-  model.texts_in(page.body.cut_text("<body>").1 else panic("the page has no body")).join(" | ")
+  var body = copy (page.body.cut_text("<body>").1 else panic("the page has no body"))
+  if body.cut_text("<form") is (before, some(rest)) {
+    after = rest.cut_text("</form>").1 else panic("the form isn't closed")
+    body = "{before}<p>(form)</p>{after}"
+  }
+
+  model.texts_in(body).join(" | ")
 }
 
 test "the page lists a permit's stretches in the route's order" {
@@ -1264,7 +1272,10 @@ test "once any bridge has a road or a milepost, the first that's missing is name
   })
 }
 
-const form_words = "Road | I-80 | US-6 | Milepost | Look up"
+// OS-9's form, if its roads are those of `looping_route`.
+fn form_with(selected: Str? = none, milepost: Str = "") -> Form {
+  forms.offering("OS-9", ["I-80", "US-6"], selected, milepost)
+}
 
 // The words between the header and the footer of OS-9's page, which has to be in force.
 fn main_words(page: Reply) -> Text {
@@ -1281,9 +1292,11 @@ test "the page gives each bridge's road and milepost, and a stretch may change r
     expect post_permit(admin(), "OS-9", looping_route).status() == 201
     kill()
     start([])
-    expect main_words(page_of("OS-9"))
+    page = page_of("OS-9")
+    expect form_on(page.body) == form_with()
+    expect main_words(page)
       == [
-        form_words,
+        "(form)",
         "Stretch 1 of 4: Mill to Elm | {fast}",
         "Mill (I-80, milepost 10) | Elm (I-80, milepost 14.5)",
         "Stretch 2 of 4: Green to Oak | {slow}",
@@ -1346,22 +1359,19 @@ fn ask(number: Str, query: Str) -> Reply {
   page
 }
 
-const after_answers = form_words + " | Show the whole route"
-
-const asking_for_road =
-  "Road | Choose a road | I-80 | US-6 | Milepost | Look up | Show the whole route"
-
-fn expect_answers(road: Str, milepost: Str, place: Str, parts: [Str], ending: Str = after_answers) {
-  page = look_up(road, milepost)
+// `road` and `milepost` are as the page has to give them. `road` is none if OS-9 doesn't list it.
+fn expect_answers(page: Reply, road: Str?, milepost: Str, answers: [Str]) {
+  line = "Looked up: {road else "the road that was typed"}, milepost {milepost}"
   expect page.status() == 200
-  expect main_words(page) == "Looked up: {place} | {parts.join(" | ")} | {ending}"
+  expect main_words(page) == "{line} | {answers.join(" | ")} | (form) | Show the whole route"
+  expect form_on(page.body) == form_with(road else forms.prompt, milepost)
   expect page.body.contains(`<a href="/permits/OS-9">`)
 }
 
 test "a lookup between two bridges gives each its own stretch, and names no others" {
   with_server(() => {
     expect post_permit(admin(), "OS-9", looping_route).status() == 201
-    expect_answers(each("I-80", "i80"), "12", "I-80, milepost 12", [
+    expect_answers(look_up(each("I-80", "i80"), "12"), "I-80", "12", [
       "Between these bridges",
       "Behind the load: Mill (I-80, milepost 10) | Stretch 1 of 4",
       fast,
@@ -1370,7 +1380,7 @@ test "a lookup between two bridges gives each its own stretch, and names no othe
     ])
 
     for (typed, shown) in [(" 84 ", "84"), ("084.50", "84.5"), ("81", "81"), ("87.", "87")] {
-      expect_answers("US-6", typed, "US-6, milepost {shown}", [
+      expect_answers(look_up("US-6", typed), "US-6", shown, [
         "Between these bridges",
         "Behind the load: Oak (US-6, milepost 88) | Stretch 2 of 4",
         slow,
@@ -1384,7 +1394,7 @@ test "a lookup between two bridges gives each its own stretch, and names no othe
 test "a lookup says how many times the route passes, and gives each in order" {
   with_server(() => {
     expect post_permit(admin(), "OS-9", looping_route).status() == 201
-    expect_answers("I-80", "14.5", "I-80, milepost 14.5", [
+    expect_answers(look_up("I-80", "14.5"), "I-80", "14.5", [
       "The route passes here 2 times.",
       "At this bridge | Elm (I-80, milepost 14.5) | Stretch 1 of 4",
       fast,
@@ -1395,7 +1405,7 @@ test "a lookup says how many times the route passes, and gives each in order" {
       fast,
     ])
 
-    expect_answers("I-80", "20.250", "I-80, milepost 20.25", [
+    expect_answers(look_up("I-80", "20.250"), "I-80", "20.25", [
       "The route passes here 2 times.",
       "At this bridge | Green (I-80, milepost 20.25) | Stretch 2 of 4",
       slow,
@@ -1409,7 +1419,7 @@ test "a lookup with no answer gives the nearest bridges on that road" {
   with_server(() => {
     expect post_permit(admin(), "OS-9", looping_route).status() == 201
     for (milepost, distance) in [("25", "4.75 miles"), ("145", "124.75 miles")] {
-      expect_answers("I-80", milepost, "I-80, milepost {milepost}", [
+      expect_answers(look_up("I-80", milepost), "I-80", milepost, [
         "Nearest bridge on that road, {distance} away",
         "Green (I-80, milepost 20.25) | Stretch 2 of 4",
         slow,
@@ -1425,7 +1435,7 @@ test "a lookup with no answer gives the nearest bridges on that road" {
       ("0", "0", "80 miles"),
       (".5", "0.5", "79.5 miles"),
     ] {
-      expect_answers("US-6", typed, "US-6, milepost {shown}", [
+      expect_answers(look_up("US-6", typed), "US-6", shown, [
         "Nearest bridge on that road, {distance} away",
         "Ash (US-6, milepost 80) | Stretch 3 of 4",
         medium,
@@ -1447,7 +1457,7 @@ test "a road that the permit doesn't list is never repeated" {
       "9".repeat(3_000),
     ] {
       answer = "This permit lists no bridge on that road."
-      expect_answers(road, "5", "the road that was typed, milepost 5", [answer], asking_for_road)
+      expect_answers(look_up(road, "5"), none, "5", [answer])
       expect look_up(road, "5").body == look_up("Z", "5").body
       expect look_up(road, "abc").body == look_up("Z", "abc").body
     }
@@ -1475,14 +1485,14 @@ test "US 1-9 and US 19 are different roads" {
     ]
 
     expect post_permit(admin(), "OS-19", route).status() == 201
-    expect road_list(page_of("OS-19")) == ["US 1-9", "US 19"]
+    expect form_on(page_of("OS-19").body) == forms.offering("OS-19", ["US 1-9", "US 19"])
 
     for road in ["US 19", "us-19", "US 1\u{200b}9"] {
       expect words_on(look_up(road, "20", "OS-19")).contains(
         [
           "| Looked up: US 19, milepost 20 | Nearest bridge on that road, 10 miles away",
           "Gulf (US 19, milepost 10) | Stretch 2 of 2",
-          "Speed limit | 20 mph | Allowed lanes | 1 | Escorts | 2 | Road |",
+          "Speed limit | 20 mph | Allowed lanes | 1 | Escorts | 2 | (form) |",
         ].join(" | ")
       )
     }
@@ -1491,7 +1501,7 @@ test "US 1-9 and US 19 are different roads" {
       expect words_on(look_up(road, "20", "OS-19")).contains(
         [
           "| Looked up: US 1-9, milepost 20 | Nearest bridge on that road, 30 miles away",
-          "Pulaski (US 1-9, milepost 50) | Stretch 1 of 2 | {fast} | Road |",
+          "Pulaski (US 1-9, milepost 50) | Stretch 1 of 2 | {fast} | (form) |",
         ].join(" | ")
       )
     }
@@ -1504,7 +1514,7 @@ test "a road can't add markup to a lookup's line" {
     page = look_up("A&B <Loop>", "0", "OS-12")
     expect page.status() == 200
     expect page.body.contains("<main><p>Looked up: A&amp;B &lt;Loop&gt;, milepost 0</p><section>")
-    expect form_tags(page).last() == milepost_tag_holding("0")
+    expect form_on(page.body).milepost == :box("0")
   })
 }
 
@@ -1527,9 +1537,10 @@ test "a place that can't be read gets a page that says what to type" {
     expect post_permit(admin(), "OS-9", looping_route).status() == 201
     for query in unreadable_queries {
       page = ask("OS-9", query)
-      ending = if unreadable_roads.has(query) { asking_for_road } else { after_answers }
-      expect page.status() == 400 and main_words(page) == "{instructions} | {ending}"
-      expect form_tags(page).last() == milepost_tag
+      expect page.status() == 400
+      expect main_words(page) == "{instructions} | (form) | Show the whole route"
+      expect form_on(page.body)
+        == form_with(if unreadable_roads.has(query) { forms.prompt } else { "I-80" })
     }
 
     for query in ["", "road=&milepost=", "road=+&milepost=+", "road=", "other=%FF&%FF=1"] {
@@ -1574,66 +1585,35 @@ test "a permit without roads gives its whole page, and says that it has no milep
     refused = look_up("I-80", "abc")
     expect refused.status() == 400
     expect main_words(refused)
-      == "This permit has no mileposts. | {instructions} | Road | Milepost | Look up | Show the whole route"
+      == "This permit has no mileposts. | {instructions} | (form) | Show the whole route"
+    expect form_on(refused.body)
+      == Form { number: :hidden("OS-9"), road: :box(""), milepost: :box("") }
   })
 }
-
-// The start tags of a page's form and its fields.
-fn form_tags(page: Reply) -> List<Text> {
-  tags = page.body.split('<').map(part => copy part.cut('>').0.trim())
-  tags.filter(tag => tag.cut(' ').0 is "form" | "input" | "select" | "option" | "script")
-}
-
-const milepost_tag = `input id="milepost" name="milepost" inputmode="decimal" autocomplete="off"`
-
-fn milepost_tag_holding(milepost: Str) -> Text { "{milepost_tag} value=\"{milepost}\"" }
 
 test "a permit's form offers its roads, and keeps the place that was asked for" {
   with_server(() => {
     expect post_permit(admin(), "OS-9", looping_route).status() == 201
-    for (page, first, second, box) in [
-      (page_of("OS-9"), "", "", copy milepost_tag),
-      (look_up("", ""), "", "", copy milepost_tag),
-      (look_up("i80", "12"), ` selected=""`, "", milepost_tag_holding("12")),
-      (look_up("I-80", "145"), ` selected=""`, "", milepost_tag_holding("145")),
-      (look_up("us 6", "84"), "", ` selected=""`, milepost_tag_holding("84")),
-      (look_up("US-6", "084.50"), "", ` selected=""`, milepost_tag_holding("84.5")),
-      (look_up("US-6", ".5"), "", ` selected=""`, milepost_tag_holding("0.5")),
-      (look_up("us 6", "abc"), "", ` selected=""`, copy milepost_tag),
-      (ask("OS-9", "road=US-6&milepost=%FF"), "", ` selected=""`, copy milepost_tag),
+    for (page, form) in [
+      (page_of("OS-9"), form_with()),
+      (look_up("", ""), form_with()),
+      (look_up("i80", "12"), form_with("I-80", "12")),
+      (look_up("I-80", "145"), form_with("I-80", "145")),
+      (look_up("us 6", "84"), form_with("US-6", "84")),
+      (look_up("US-6", "084.50"), form_with("US-6", "84.5")),
+      (look_up("US-6", ".5"), form_with("US-6", "0.5")),
+      (look_up("us 6", "abc"), form_with("US-6")),
+      (ask("OS-9", "road=US-6&milepost=%FF"), form_with("US-6")),
+      (look_up("US-7", "84"), form_with(forms.prompt, "84")),
     ] {
-      expect form_tags(page) == [
-        `form action="/permits"`,
-        `input type="hidden" name="number" value="OS-9"`,
-        `select id="road" name="road"`,
-        "option value=\"I-80\"{first}",
-        "option value=\"US-6\"{second}",
-        box,
-      ]
+      expect form_on(page.body) == form
     }
-
-    expect form_tags(look_up("US-7", "84")) == [
-      `form action="/permits"`,
-      `input type="hidden" name="number" value="OS-9"`,
-      `select id="road" name="road"`,
-      `option value="" selected=""`,
-      `option value="I-80"`,
-      `option value="US-6"`,
-      milepost_tag_holding("84"),
-    ]
   })
 }
 
-// Sends the form on a lookup's page, which has to have a choice selected, without changing it.
 fn send_untouched(page: Reply) -> Reply {
-  fields = form_tags(page).filter(tag => tag.starts_with("input") or tag.ends_with(`selected=""`))
-  values = fields.map(tag => {
-    quoted = tag.cut_text(`value="`).1 else panic("a field is empty")
-    model.unescaped(quoted.cut('"').0)
-  })
-
-  [number, road, milepost] = values else panic("the form lacks a field")
-  look_up(road, milepost, number)
+  form = form_on(page.body)
+  look_up(form.road.sent(), form.milepost.sent(), form.number.sent())
 }
 
 test "a lookup's form gives the same page if it's sent untouched" {
@@ -1655,11 +1635,6 @@ const two_roads = [
   bridge("Oak", "US-6", "88", speed_mph: 10, lanes: [2], escorts: 2),
 ]
 
-// The choices in a page's list of roads, with a * before any that's selected.
-fn road_list(page: Reply) -> List<Text> {
-  model.choices_on(page.body).map(it => if it.is_selected { "*{it.label}" } else { it.label })
-}
-
 test "after a road that the permit doesn't list, the form asks for one" {
   with_server(() => {
     expect post_permit(admin(), "OS-9", two_roads).status() == 201
@@ -1668,11 +1643,12 @@ test "after a road that the permit doesn't list, the form asks for one" {
     expect main_words(page).starts_with(
       "Looked up: the road that was typed, milepost 12 | This permit lists no bridge on that road."
     )
-    expect road_list(page) == ["*Choose a road", "I-80", "US-6"]
-    expect form_tags(page).last() == milepost_tag_holding("12")
+    asking = forms.Field.list(["Choose a road", "I-80", "US-6"], selected: "Choose a road")
+    expect form_on(page.body)
+      == Form { number: :hidden("OS-9"), road: asking, milepost: :box("12") }
 
     for refused in [send_untouched(page), look_up("US-50", "abc")] {
-      expect refused.status() == 400 and road_list(refused) == road_list(page)
+      expect refused.status() == 400 and form_on(refused.body).road == asking
     }
   })
 }
@@ -1680,12 +1656,13 @@ test "after a road that the permit doesn't list, the form asks for one" {
 test "the whole route's form, and a listed road's, offer only the permit's roads" {
   with_server(() => {
     expect post_permit(admin(), "OS-9", two_roads).status() == 201
-    expect road_list(page_of("OS-9")) == ["I-80", "US-6"]
+    expect form_on(page_of("OS-9").body).road == :list(["I-80", "US-6"], selected: none)
     for (page, status) in [(look_up("us6", "88"), 200), (look_up("US-6", "abc"), 400)] {
-      expect page.status() == status and road_list(page) == ["I-80", "*US-6"]
+      expect page.status() == status
+      expect form_on(page.body).road == :list(["I-80", "US-6"], selected: "US-6")
     }
 
-    expect_answers("i80", "12", "I-80, milepost 12", [
+    expect_answers(look_up("i80", "12"), "I-80", "12", [
       "Between these bridges",
       "Behind the load: Mill (I-80, milepost 10) | Stretch 1 of 2",
       fast,
@@ -1697,10 +1674,9 @@ test "the whole route's form, and a listed road's, offer only the permit's roads
 
 test "the front page's form has an optional road and milepost" {
   with_server(() => {
-    tags = form_tags(anonymous().get("/"))
-    expect tags[2..]
-      == [`input id="road" name="road" autocomplete="off" spellcheck="false"`, milepost_tag]
-    expect form_tags(page_of("OS-404")) == tags[..2]
+    expect form_on(anonymous().get("/").body)
+      == Form { number: :box(""), road: :box(""), milepost: :box("") }
+    expect form_on(page_of("OS-404").body) == Form { number: :box("") }
   })
 }
 
@@ -1718,19 +1694,20 @@ fn post_and_read(
 
 fn expect_lookups(route: [PostedBridge], roads: [Str], mileposts: [Str]) {
   shown = post_and_read(admin(), "OS-9", route)
-  offered = model.roads_to_offer(route).join(" | ")
-  expect main_words(page_of("OS-9"))
-    .starts_with("Road | {offered} | Milepost | Look up | Stretch 1 of ")
+  offered = model.roads_to_offer(route)
+  whole = page_of("OS-9")
+  expect main_words(whole).starts_with("(form) | Stretch 1 of ")
+  expect form_on(whole.body) == forms.offering("OS-9", offered)
   for road in roads {
-    prompt = if model.as_listed(route, road) is none { "Choose a road | " } else { "" }
-    form = "Road | {prompt}{offered} | Milepost | Look up"
+    selected = model.as_listed(route, road) else forms.prompt
     for milepost in mileposts {
       page = look_up(road, milepost)
       place = model.place_looked_up(route, road, milepost)
       answers = model.lookup_words(shown, road, milepost).join(" | ")
       expect page.status() == 200
-        and main_words(page) == "Looked up: {place} | {answers} | {form} | Show the whole route"
-      expect form_tags(page).last() == milepost_tag_holding(model.shown_milepost(milepost))
+        and main_words(page) == "Looked up: {place} | {answers} | (form) | Show the whole route"
+      expect form_on(page.body)
+        == forms.offering("OS-9", offered, selected, model.shown_milepost(milepost))
     }
   }
 }
@@ -1769,18 +1746,14 @@ test "after any lookup, a browser shows the road that was asked for, or else ask
   with_server(() => {
     route = model.route_from(model.RouteRecipe { steps, has_roads: true })
     expect post_permit(admin(), "OS-9", route).status() == 201
-    offered = model.roads_to_offer(route).map(it => (copy it, copy it))
+    offered = model.roads_to_offer(route)
     for (road_field, asked) in road_fields() {
       listed = if asked is some(road) { model.as_listed(route, road) } else { none }
       for milepost_field in milepost_fields {
-        choices = model.choices_on(page_of("OS-9?{road_field}&{milepost_field}").body)
-        all = choices.map(it => (copy it.label, copy it.value))
-        if road_field is "" | "road=+" and milepost_field is "" | "milepost=" {
-          expect all == offered and not choices.any(it => it.is_selected)
-        } else {
-          expect model.shown_choice(choices).value == (listed else "")
-          expect all == if listed is none { [("Choose a road", "")] + offered } else { offered }
-        }
+        is_whole_route = road_field is "" | "road=+" and milepost_field is "" | "milepost="
+        selected: Text? = if is_whole_route { none } else { listed else forms.prompt }
+        page = page_of("OS-9?{road_field}&{milepost_field}")
+        expect form_on(page.body).road == forms.offering("OS-9", offered, selected).road
       }
     }
   })

@@ -254,29 +254,6 @@ pub fn roads_to_offer(route: [PostedBridge]) -> List<Text> {
   roads
 }
 
-pub data Choice { label: Text, value: Text, is_selected: Bool }
-
-// The choices in a page's list of roads.
-pub fn choices_on(page: Str) -> List<Choice> {
-  page.split_text("<option value=\"").list()[1..].map(option => {
-    (value, some(rest)) = option.cut('"') else panic("a choice's value isn't closed")
-    (attributes, some(label)) =
-      rest.cut_text("</option>").0.cut('>') else panic("a choice has no label")
-    expect attributes.trim() is "" | `selected=""`
-    Choice {
-      label: unescaped(label),
-      value: unescaped(value),
-      is_selected: not attributes.is_blank(),
-    }
-  })
-}
-
-// A browser shows and sends the first choice if none is selected.
-pub fn shown_choice(choices: [Choice]) -> Choice {
-  expect choices.count(it => it.is_selected) <= 1
-  choices.first_where(it => it.is_selected) else choices[0]
-}
-
 // Unicode's White_Space.
 fn is_space(c: Char) -> Bool {
   Int(c) is 0x9..=0xd | 0x20 | 0x85 | 0xa0 | 0x1680 | 0x2000..=0x200a | 0x2028 | 0x2029 | 0x202f
