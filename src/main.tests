@@ -1345,11 +1345,11 @@ test "a name or a road such as 9 A is marked as text in the sheet, and not on a 
   })
 }
 
-// Both routes have to give the same page.
 fn look_up(road: Str, milepost: Str, number: Str = "os-9") -> Reply {
   ask(number, "road={road.percent_encode()}&milepost={milepost.percent_encode()}")
 }
 
+// Sends the query to both of the routes that take one. They have to give the same page.
 fn ask(number: Str, query: Str) -> Reply {
   page = anonymous().get("/permits?number={number}&{query}")
   other = anonymous().get("/permits/{number}?{query}")
@@ -1752,7 +1752,7 @@ test "after any lookup, a browser shows the road that was asked for, or else ask
       for milepost_field in milepost_fields {
         is_whole_route = road_field is "" | "road=+" and milepost_field is "" | "milepost="
         selected: Text? = if is_whole_route { none } else { listed else forms.prompt }
-        page = page_of("OS-9?{road_field}&{milepost_field}")
+        page = ask("OS-9", "{road_field}&{milepost_field}")
         expect form_on(page.body).road == forms.offering("OS-9", offered, selected).road
       }
     }
@@ -1766,7 +1766,7 @@ test "lookups agree with the whole page on a long route that doubles back" {
       120,
       i => bridge(
         "Creek {i}",
-        model.Road.all[i / 10 % 5].spelling,
+        model.Road.all[i / 10 % model.Road.all.size].spelling,
         "{(i % 23 - 11).abs() * 2}.5",
         speed_mph: 1 + i / 3 * 5,
         lanes: [1 + i / 7],
@@ -1775,7 +1775,7 @@ test "lookups agree with the whole page on a long route that doubles back" {
     )
 
     mileposts = List.filled_by(50, i => "{i / 2}.{i % 2 * 5}")
-    expect_lookups(route, ["I80", "i-8"], mileposts.map(it => it[..]))
+    expect_lookups(route, ["I80", "i-8", "I 8 0"], mileposts.map(it => it[..]))
   })
 }
 
@@ -1797,7 +1797,10 @@ test "a lookup during a revocation gives all its answers or none" {
     expect post_permit(office, "OS-9", looping_route).status() == 201
     before = look_up("I-80", "14.5").body
     replies = simulate(only: [], () => tasks.map_index(3, caller => {
-      if caller == 0 { revoke(office, "OS-9") } else { page_of("OS-9?road=I-80&milepost=14.5") }
+      if caller == 0 { return revoke(office, "OS-9") }
+
+      // `look_up` makes two requests, and the revocation could come between them.
+      anonymous().get("/permits/OS-9?road=I-80&milepost=14.5")
     }))
 
     after = look_up("I-80", "14.5")
