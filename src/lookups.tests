@@ -1,5 +1,6 @@
 import ./bridges { Place }
 import ./model
+import ./model/roads { bare_road }
 
 fn route_through(places: [(Road, Milepost)]) -> List<Bridge> {
   places.map(((road, milepost)) => Bridge {
@@ -39,7 +40,7 @@ test "each road is listed once, as it's first spelled" {
 fn expect_same_just_if_model_says(roads: [Text]) {
   var model_of = Map<RoadKey, Text>(), key_of = Map<Text, RoadKey>()
   for road in roads {
-    (key, bare) = (road_key(road), model.bare_road(road))
+    (key, bare) = (road_key(road), bare_road(road))
     expect model_of.get_or_insert(key, bare) == bare and key_of.get_or_insert(bare, key) == key
   }
 }

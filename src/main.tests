@@ -9,13 +9,16 @@ import server/scenarios {
   Reply, TestClient, anonymous, as_user, becomes_true, checkpoint, fill_in_path, kill, power_loss,
   send_sigterm, served_routes, start, stored_rows, wait,
 }
-import ./model { PostedBridge }
+import ./model
 import ./model/forms { Form, form_on }
-import ./scenes/support/routes {
-  bridge, fast, looping_route, medium, one_stretch_each, sample_route, slow,
-}
+import ./model/names { NameRecipe, can_be_read, name_from }
+import ./model/roads { as_listed, roads_to_offer }
+import ./model/routes { Milepost, PostedBridge, Road, RouteRecipe, Steps, route_from }
 import ./scenes/support/callers {
   Caller, admin, ask_for_key, first_password, log_in, new_key, new_session, start_as,
+}
+import ./scenes/support/samples {
+  bridge, fast, looping_route, medium, one_stretch_each, sample_route, slow,
 }
 
 with scenarios
@@ -870,16 +873,16 @@ test "a name that can be read is shown as it was posted, in any script" {
   })
 }
 
-type NameRecipes = List<model.NameRecipe> where it.size <= 4
+type NameRecipes = List<NameRecipe> where it.size <= 4
 
 test "any route is saved as posted if all its names can be read, and else not at all" (
   recipes: NameRecipes,
 ) {
   with_server(() => {
     office = admin()
-    names = recipes.map(recipe => model.name_from(recipe))
+    names = recipes.map(recipe => name_from(recipe))
     reply = post_permit(office, "OS-1", one_stretch_each(names))
-    if names.find_where(name => not model.can_be_read(name)) is some(first) {
+    if names.find_where(name => not can_be_read(name)) is some(first) {
       expect reply.status() == 400 and reply.text_at("field") == "route[{first}].name"
       expect stored_rows("permits").is_empty()
     } else {
@@ -890,7 +893,7 @@ test "any route is saved as posted if all its names can be read, and else not at
   })
 }
 
-type RouteRecipes = List<model.RouteRecipe> where it.size <= 8
+type RouteRecipes = List<RouteRecipe> where it.size <= 8
 
 test "any route reads back from its page, and the sheet agrees" (recipes: RouteRecipes) {
   with_server(() => {
@@ -898,7 +901,7 @@ test "any route reads back from its page, and the sheet agrees" (recipes: RouteR
     var rows = List<Text>()
     for index, recipe in recipes {
       number = "OS-{index}"
-      route = model.route_from(recipe)
+      route = route_from(recipe)
       expect post_permit(office, number, route).status() == 201
       shown = model.stretches_on(page_of(number).body)
       model.expect_route(shown, route)
@@ -918,7 +921,7 @@ table Number | printed: Str {
 
 // The actions happen on the hour from 09:00, and a permit expires at half past one of these.
 type ExpiryHour = Int where 8 <= it <= 12
-type Action = post(Number, model.RouteRecipe, ExpiryHour) | revoke(Number) | next_hour | power_loss
+type Action = post(Number, RouteRecipe, ExpiryHour) | revoke(Number) | next_hour | power_loss
 type Actions = List<Action> where it.size <= 14
 
 data ModelPermit { route: List<PostedBridge>, expiry_hour: Int, revoked_hour: Int? = none }
@@ -962,7 +965,7 @@ test "after any action, every page and the sheet agree with a plain model" (acti
     for action in actions {
       match action {
         :post(number, recipe, expiry_hour) => {
-          permit = ModelPermit { route: model.route_from(recipe), expiry_hour }
+          permit = ModelPermit { route: route_from(recipe), expiry_hour }
           reply = post_permit(script, number.printed, permit.route, permit.expires_at())
           expect reply.status() == if permits.has(number) { 409 } else { 201 }
           if not permits.has(number) { permits[number] = permit }
@@ -1694,12 +1697,12 @@ fn post_and_read(
 
 fn expect_lookups(route: [PostedBridge], roads: [Str], mileposts: [Str]) {
   shown = post_and_read(admin(), "OS-9", route)
-  offered = model.roads_to_offer(route)
+  offered = roads_to_offer(route)
   whole = page_of("OS-9")
   expect main_words(whole).starts_with("(form) | Stretch 1 of ")
   expect form_on(whole.body) == forms.offering("OS-9", offered)
   for road in roads {
-    selected = model.as_listed(route, road) else forms.prompt
+    selected = as_listed(route, road) else forms.prompt
     for milepost in mileposts {
       page = look_up(road, milepost)
       place = model.place_looked_up(route, road, milepost)
@@ -1712,13 +1715,13 @@ fn expect_lookups(route: [PostedBridge], roads: [Str], mileposts: [Str]) {
   }
 }
 
-test "on any route, a lookup agrees with the whole page" (steps: model.Steps, road: model.Road) {
+test "on any route, a lookup agrees with the whole page" (steps: Steps, road: Road) {
   if steps.is_empty() { return }
   with_server(() => {
-    route = model.route_from(model.RouteRecipe { steps, has_roads: true })
+    route = route_from(RouteRecipe { steps, has_roads: true })
 
     // 9.5 and 10.025 are halfway between two of the mileposts that a bridge may have.
-    mileposts = model.Milepost.all.map(it => it.text) + ["8", "9.5", "10.025", "10.5", "5000"]
+    mileposts = Milepost.all.map(it => it.text) + ["8", "9.5", "10.025", "10.5", "5000"]
     expect_lookups(route, [road.spelling, steps[0].2.spelling], mileposts)
   })
 }
@@ -1727,7 +1730,7 @@ test "on any route, a lookup agrees with the whole page" (steps: model.Steps, ro
 fn road_fields() -> List<(Text, Text?)> {
   var fields = List<(Text, Text?)>()
   for field in ["", "road=+", "road=%FF", "road=I-80&road=I-8"] { fields.push((field, none)) }
-  for road in model.Road.all {
+  for road in Road.all {
     fields.push(("road={road.spelling.percent_encode()}", road.spelling))
   }
 
@@ -1740,15 +1743,15 @@ const milepost_fields: List<Text> = [
 ]
 
 test "after any lookup, a browser shows the road that was asked for, or else asks for one" (
-  steps: model.Steps,
+  steps: Steps,
 ) {
   if steps.is_empty() { return }
   with_server(() => {
-    route = model.route_from(model.RouteRecipe { steps, has_roads: true })
+    route = route_from(RouteRecipe { steps, has_roads: true })
     expect post_permit(admin(), "OS-9", route).status() == 201
-    offered = model.roads_to_offer(route)
+    offered = roads_to_offer(route)
     for (road_field, asked) in road_fields() {
-      listed = if asked is some(road) { model.as_listed(route, road) } else { none }
+      listed = if asked is some(road) { as_listed(route, road) } else { none }
       for milepost_field in milepost_fields {
         is_whole_route = road_field is "" | "road=+" and milepost_field is "" | "milepost="
         selected: Text? = if is_whole_route { none } else { listed else forms.prompt }
@@ -1766,7 +1769,7 @@ test "lookups agree with the whole page on a long route that doubles back" {
       120,
       i => bridge(
         "Creek {i}",
-        model.Road.all[i / 10 % model.Road.all.size].spelling,
+        Road.all[i / 10 % Road.all.size].spelling,
         "{(i % 23 - 11).abs() * 2}.5",
         speed_mph: 1 + i / 3 * 5,
         lanes: [1 + i / 7],
@@ -1779,11 +1782,11 @@ test "lookups agree with the whole page on a long route that doubles back" {
   })
 }
 
-test "roads and mileposts never change a permit's stretches" (steps: model.Steps) {
+test "roads and mileposts never change a permit's stretches" (steps: Steps) {
   with_server(() => {
     office = admin()
     for (number, has_roads) in [("OS-1", true), ("OS-2", false)] {
-      _ = post_and_read(office, number, model.route_from(model.RouteRecipe { steps, has_roads }))
+      _ = post_and_read(office, number, route_from(RouteRecipe { steps, has_roads }))
     }
 
     rows = csv.rows(office.get("/stretches.csv").body, ',')[1..].map(row => row[1..9].join("|"))

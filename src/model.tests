@@ -1,84 +1,8 @@
 // Generates routes, and reads them back from a page or a sheet. This uses none of the server's own
 // code, so that a mistake there can't be repeated here.
 import csv
-import json { Json }
-
-pub data PostedBridge {
-  name: Text,
-  speed_mph: Int,
-  lanes: List<Int>,
-  escorts: Int,
-  road: Text? = none,
-  milepost: json.Number? = none,  // with no trailing zeros
-}
-
-pub PostedBridge is Json
-
-type Speed = Int where 1 <= it <= 200
-type Lane = Int where 1 <= it <= 32
-type Escorts = Int where 0 <= it <= 100
-
-// How a bridge differs from the one before it. Bridges that were drawn one by one would seldom
-// match, or differ in just one condition.
-type Difference = same | lanes_reordered | speed(Speed) | lane(Lane) | escorts(Escorts)
-
-table Naming | prefix: Str {
-  plain      | "Creek "
-  markup     | "</h2><dd>5 mph &amp; "
-  quoted     | "Río \"A\",\nO'Hare "
-  formula    | "=1+"
-  repeated   | ""
-}
-
-// There are few roads and mileposts, so that a route often comes back to one.
-pub table Road | spelling: Str {
-  interstate   | "I-80"
-  spaced       | "i 80"
-  typeset      | "I\u{2011}80"
-  shorter      | "I-8"
-  markup       | "=\"Río\" </b>&amp;"
-  divided      | "I-8-0"
-}
-
-pub table Milepost | text: Str {
-  zero             | "0"
-  least            | "0.001"
-  nine             | "9"
-  ten              | "10"
-  past_ten         | "10.05"
-  eleven           | "11"
-  most             | "9999.999"
-}
-
-pub type Steps = List<(Difference, Naming, Road, Milepost)> where it.size <= 30
-pub data RouteRecipe { steps: Steps, has_roads: Bool }
-
-pub fn route_from(recipe: RouteRecipe) -> List<PostedBridge> {
-  var route = List<PostedBridge>()
-  var bridge = PostedBridge { name: "Creek", speed_mph: 45, lanes: [10, 2], escorts: 1 }
-  for index, (difference, naming, road, milepost) in recipe.steps {
-    if recipe.has_roads {
-      bridge.road = road.spelling
-      bridge.milepost = json.Number.of(milepost.text)
-    }
-
-    if naming is not :repeated { bridge.name = "{naming.prefix}{index}" }
-    match difference {
-      :same => {}
-      :lanes_reordered => bridge.lanes.reverse()
-      :speed(speed) => bridge.speed_mph = speed
-      :escorts(escorts) => bridge.escorts = escorts
-      :lane(lane) if bridge.lanes.has(lane) and bridge.lanes.size > 1 => {
-        bridge.lanes.retain(it => it != lane)
-      }
-      :lane(lane) => bridge.lanes.push_unique(lane)
-    }
-
-    route.push(bridge)
-  }
-
-  route
-}
+import ./model/roads { as_listed, bare_road }
+import ./model/routes { PostedBridge }
 
 data ShownConditions { speed_mph: Text, lanes: Text, escorts: Text }
 data ShownBridge { name: Text, road: Text = "", milepost: Text = "" }
@@ -196,11 +120,6 @@ fn miles_away(distance: Int) -> Text {
 
 pub fn shown_milepost(typed: Str) -> Text { in_miles(thousandths(typed)) }
 
-// That road as the route first spells it, if it has a bridge there.
-pub fn as_listed(route: [PostedBridge], road: Str) -> Text? {
-  roads_to_offer(route).first_where(offered => bare_road(offered) == bare_road(road))
-}
-
 // The place that a lookup's page has to say it's for.
 pub fn place_looked_up(route: [PostedBridge], road: Str, milepost: Str) -> Text {
   "{as_listed(route, road) else "the road that was typed"}, milepost {shown_milepost(milepost)}"
@@ -243,80 +162,3 @@ pub fn lookup_words(shown: [ShownStretch], road: Str, milepost: Str) -> List<Tex
 
   words
 }
-
-pub fn roads_to_offer(route: [PostedBridge]) -> List<Text> {
-  var roads = List<Text>()
-  for bridge in route {
-    road = bridge.road else continue
-    if roads.all(earlier => bare_road(earlier) != bare_road(road)) { roads.push(road) }
-  }
-
-  roads
-}
-
-// Unicode's White_Space.
-fn is_space(c: Char) -> Bool {
-  Int(c) is 0x9..=0xd | 0x20 | 0x85 | 0xa0 | 0x1680 | 0x2000..=0x200a | 0x2028 | 0x2029 | 0x202f
-    | 0x205f | 0x3000
-}
-
-// Unicode's Default_Ignorable_Code_Point.
-fn is_invisible(c: Char) -> Bool {
-  Int(c) is 0xad | 0x34f | 0x61c | 0x115f | 0x1160 | 0x17b4 | 0x17b5 | 0x180b..=0x180f
-    or Int(c) is 0x200b..=0x200f | 0x202a..=0x202e | 0x2060..=0x206f | 0x3164 | 0xfe00..=0xfe0f
-    or Int(c) is 0xfeff | 0xffa0 | 0xfff0..=0xfff8 | 0x1bca0..=0x1bca3 | 0x1d173..=0x1d17a
-    or Int(c) is 0xe0000..=0xe0fff
-}
-
-pub fn can_be_read(name: Str) -> Bool {
-  var shows_something = false
-  for c in name.chars {
-    code = Int(c)
-    is_control = code <= 0x1f or 0x7f <= code <= 0x9f
-    if is_control and not "\t\n\r".contains("{c}") { return false }
-    if 0x202a <= code <= 0x202e or 0x2066 <= code <= 0x2069 { return false }
-    if not is_space(c) and not is_invisible(c) { shows_something = true }
-  }
-
-  shows_something
-}
-
-// What's left of a road without the differences that don't count.
-pub fn bare_road(road: Str) -> Text {
-  var spaced = ""
-  for c in road.chars {
-    is_hyphen = Int(c) is 0x2d | 0x2010..=0x2013 | 0x2212
-    if not is_invisible(c) {
-      spaced.push_char(if is_space(c) or is_hyphen { ' ' } else { c })
-    }
-  }
-
-  var bare = ""
-  for word in spaced.split(' ').filter(part => not part.is_empty()) {
-    if bare.bytes.last() is some('0'..='9') and word[0] is '0'..='9' { bare.add("-") }
-    bare.add(word)
-  }
-
-  bare.upper_ascii()
-}
-
-// Names that were drawn a character at a time would seldom have more than one of these.
-table NamePart   | text: Str {
-  letter         | "A"
-  hebrew         | "ג"
-  astral         | "🌉"
-  space          | " "
-  no_break_space | "\u{a0}"
-  line_break     | "\r\n"
-  zero_width     | "\u{200b}"
-  right_to_left  | "\u{200f}"
-  filler         | "\u{3164}"
-  escape         | "\u{1b}"
-  next_line      | "\u{85}"
-  override       | "\u{202e}"
-  isolate_end    | "\u{2069}"
-}
-
-pub type NameRecipe = List<NamePart> where it.size <= 4
-
-pub fn name_from(recipe: NameRecipe) -> Text { recipe.map(part => part.text).join("") }

@@ -1,4 +1,5 @@
-import ./model
+import ./model/names { can_be_read }
+import ./model/roads { bare_road }
 
 // `fields` is the JSON of all but a bridge's conditions.
 fn is_accepted(fields: Str) -> Bool {
@@ -13,9 +14,7 @@ test "every character, alone or inside a name, is accepted just if the name can 
   for code in 0..=0x10ffff {
     c = Char.of(u32(code)) else continue
     for name in ["{c}", "A{c}B"] {
-      if is_accepted("\"name\":{json.quote(name)}") != model.can_be_read(name) {
-        wrong.push(code.hex(4))
-      }
+      if is_accepted("\"name\":{json.quote(name)}") != can_be_read(name) { wrong.push(code.hex(4)) }
     }
   }
 
@@ -28,7 +27,7 @@ test "every character, alone or inside a road, is accepted just if the road can 
   for code in 0..=0x10ffff {
     c = Char.of(u32(code)) else continue
     for road in ["{c}", "A{c}B"] {
-      is_good = model.can_be_read(road) and model.bare_road(road) != ""
+      is_good = can_be_read(road) and bare_road(road) != ""
       if is_accepted("\"name\":\"A\",\"road\":{json.quote(road)},\"milepost\":1") != is_good {
         wrong.push(code.hex(4))
       }

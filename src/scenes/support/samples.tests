@@ -1,6 +1,6 @@
 // Bridges and routes to post.
 import json
-import /src/model { PostedBridge }
+import /src/model/routes { PostedBridge }
 
 // The milepost is sent just as it's written here.
 pub fn bridge(
