@@ -1,5 +1,5 @@
 import ./bridges { Place }
-import ./model
+import ./model/mileposts { in_miles }
 import ./model/roads { bare_road }
 
 fn route_through(places: [(Road, Milepost)]) -> List<Bridge> {
@@ -137,7 +137,7 @@ test "every milepost is shown exactly, and reads back as itself if it's typed" {
   set_time_limit(120s)
   for thousandths in 0..10_000_000 {
     shown = bridges.miles_text(Miles.units(thousandths))
-    expect shown == model.in_miles(thousandths)
+    expect shown == in_miles(thousandths)
     expect read_typed("A", shown) is :spot(read) and read.milepost.units == thousandths
   }
 }

@@ -9,11 +9,15 @@ import server/scenarios {
   Reply, TestClient, anonymous, as_user, becomes_true, checkpoint, fill_in_path, kill, power_loss,
   send_sigterm, served_routes, start, stored_rows, wait,
 }
-import ./model
 import ./model/forms { Form, form_on }
+import ./model/html { texts_in }
+import ./model/lookups { looked_up_line, lookup_words }
+import ./model/mileposts { shown_milepost }
 import ./model/names { NameRecipe, can_be_read, name_from }
+import ./model/pages { ShownStretch, expect_route, stretches_on }
 import ./model/roads { as_listed, roads_to_offer }
 import ./model/routes { Milepost, PostedBridge, Road, RouteRecipe, Steps, route_from }
+import ./model/sheet { rows_in, rows_matching }
 import ./scenes/support/callers {
   Caller, admin, ask_for_key, first_password, log_in, new_key, new_session, start_as,
 }
@@ -156,7 +160,7 @@ fn words_on(page: Reply) -> Text {
     body = "{before}<p>(form)</p>{after}"
   }
 
-  model.texts_in(body).join(" | ")
+  texts_in(body).join(" | ")
 }
 
 test "the page lists a permit's stretches in the route's order" {
@@ -211,7 +215,7 @@ test "a page's head has no words but its title" {
     body = page_of("OS-1").body
     (before_style, rest) = body.cut_text("<body>").0.cut_text("<style>")
     after_style = rest?.cut_text("</style>").1 else panic("the page has no style")
-    expect model.texts_in(before_style + after_style) == ["EXPIRED: permit OS-1"]
+    expect texts_in(before_style + after_style) == ["EXPIRED: permit OS-1"]
   })
 }
 
@@ -866,10 +870,10 @@ test "a name that can be read is shown as it was posted, in any script" {
     route =
       one_stretch_each(["Mill\u{200b} Creek", "\u{200e}Mill", "A\tB\nC", "Río 橋", "גשר הירדן"])
     expect post_permit(office, "OS-2", route).status() == 201
-    shown = model.stretches_on(page_of("OS-2").body)
-    model.expect_route(shown, route)
-    expect model.rows_in(office.get("/stretches.csv").body)
-      == model.rows_matching(shown, "OS-2", "2027-03-05T17:00:00Z")
+    shown = stretches_on(page_of("OS-2").body)
+    expect_route(shown, route)
+    expect rows_in(office.get("/stretches.csv").body)
+      == rows_matching(shown, "OS-2", "2027-03-05T17:00:00Z")
   })
 }
 
@@ -903,12 +907,12 @@ test "any route reads back from its page, and the sheet agrees" (recipes: RouteR
       number = "OS-{index}"
       route = route_from(recipe)
       expect post_permit(office, number, route).status() == 201
-      shown = model.stretches_on(page_of(number).body)
-      model.expect_route(shown, route)
-      rows.append(model.rows_matching(shown, number, "2027-03-05T17:00:00Z"))
+      shown = stretches_on(page_of(number).body)
+      expect_route(shown, route)
+      rows.append(rows_matching(shown, number, "2027-03-05T17:00:00Z"))
     }
 
-    expect model.rows_in(office.get("/stretches.csv").body) == rows
+    expect rows_in(office.get("/stretches.csv").body) == rows
   })
 }
 
@@ -953,9 +957,9 @@ fn expect_page(number: Str, posted: ModelPermit?, hour: Int) -> List<Text> {
 
   expect words.starts_with("IN FORCE | Permit {number} is in force until {expiry}. |")
   expect words.ends_with("| Lane 1 is the rightmost in the direction of travel. | {checked}")
-  shown = model.stretches_on(page.body)
-  model.expect_route(shown, permit.route)
-  model.rows_matching(shown, number, permit.expires_at())
+  shown = stretches_on(page.body)
+  expect_route(shown, permit.route)
+  rows_matching(shown, number, permit.expires_at())
 }
 
 test "after any action, every page and the sheet agree with a plain model" (actions: Actions) {
@@ -992,7 +996,7 @@ test "after any action, every page and the sheet agree with a plain model" (acti
         rows.append(expect_page(number.printed, permits.get(number), hour))
       }
 
-      expect model.rows_in(script.get("/stretches.csv").body) == rows
+      expect rows_in(script.get("/stretches.csv").body) == rows
     }
   })
 }
@@ -1021,7 +1025,7 @@ test "a long route with every speed, lane and count of escorts reads back until 
       rows = expect_page("OS-1", permit, hour)
         + expect_page("OS-2", ModelPermit { ..permit, revoked_hour: 9 }, hour)
       expect rows.size == if hour == 9 { 200 } else { 0 }
-      expect model.rows_in(office.get("/stretches.csv").body) == rows
+      expect rows_in(office.get("/stretches.csv").body) == rows
       wait(1h, jumps: 1)
     }
   })
@@ -1684,14 +1688,10 @@ test "the front page's form has an optional road and milepost" {
 }
 
 // Returns the stretches on the route's whole page.
-fn post_and_read(
-  office: TestClient,
-  number: Str,
-  route: [PostedBridge],
-) -> List<model.ShownStretch> {
+fn post_and_read(office: TestClient, number: Str, route: [PostedBridge]) -> List<ShownStretch> {
   expect post_permit(office, number, route).status() == 201
-  shown = model.stretches_on(page_of(number).body)
-  model.expect_route(shown, route)
+  shown = stretches_on(page_of(number).body)
+  expect_route(shown, route)
   shown
 }
 
@@ -1705,12 +1705,12 @@ fn expect_lookups(route: [PostedBridge], roads: [Str], mileposts: [Str]) {
     selected = as_listed(route, road) else forms.prompt
     for milepost in mileposts {
       page = look_up(road, milepost)
-      place = model.place_looked_up(route, road, milepost)
-      answers = model.lookup_words(shown, road, milepost).join(" | ")
+      line = looked_up_line(route, road, milepost)
+      answers = lookup_words(shown, road, milepost).join(" | ")
       expect page.status() == 200
-        and main_words(page) == "Looked up: {place} | {answers} | (form) | Show the whole route"
+        and main_words(page) == "{line} | {answers} | (form) | Show the whole route"
       expect form_on(page.body)
-        == forms.offering("OS-9", offered, selected, model.shown_milepost(milepost))
+        == forms.offering("OS-9", offered, selected, shown_milepost(milepost))
     }
   }
 }

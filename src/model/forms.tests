@@ -1,5 +1,5 @@
 // Reads a page's form as a browser does.
-import /src/model { texts_in, unescaped }
+import ./html { texts_in, unescaped }
 
 pub type Field = absent | hidden(Text) | box(Text) | list(choices: List<Text>, selected: Text?)
 pub data Form { number: Field, road: Field = :absent, milepost: Field = :absent }
