@@ -14,38 +14,28 @@ import ./model/html { texts_in }
 import ./model/lookups { looked_up_line, lookup_words }
 import ./model/mileposts { shown_milepost }
 import ./model/names { NameRecipe, can_be_read, name_from }
-import ./model/pages { ShownStretch, expect_route, stretches_on }
+import ./model/pages { expect_route, stretches_on }
 import ./model/roads { as_listed, roads_to_offer }
 import ./model/routes { Milepost, PostedBridge, Road, RouteRecipe, Steps, route_from }
 import ./model/sheet { rows_in, rows_matching }
 import ./scenes/support/callers {
   Caller, admin, ask_for_key, first_password, log_in, new_key, new_session, start_as,
 }
+import ./scenes/support/reading {
+  expect_answers, form_with, main_words, post_and_read, sheet_header, sheet_rows, sheet_text,
+  status_on_page, words_on,
+}
+import ./scenes/support/requests {
+  ask, look_up, page_of, post_json, post_permit, revoke, usual_expiry,
+}
 import ./scenes/support/samples {
-  bridge, fast, looping_route, medium, one_stretch_each, sample_route, slow,
+  Number, bridge, fast, looping_route, medium, one_stretch_each, sample_route, slow,
 }
 
 with scenarios
 
-fn with_server(scenario: fn()) {
+pub fn with_server(scenario: fn()) {
   scenarios.run(main, settings: ["ADMIN_NAME=admin", "ADMIN_PASSWORD={first_password}"], scenario)
-}
-
-const usual_expiry = "2027-03-05T17:00:00Z"
-
-fn post_permit(
-  client: TestClient,
-  number: Str,
-  route: [PostedBridge] = sample_route,
-  expires_at: Str = usual_expiry,
-) -> Reply {
-  post_json(client, number, json.encode(route), expires_at)
-}
-
-// For a route that `bridge` can't build, such as one with a null or a field that's sent twice.
-fn post_json(client: TestClient, number: Str, route: Str, expires_at: Str = usual_expiry) -> Reply {
-  permit = json.object().put("number", number).put("expires_at", expires_at).raw("route", route)
-  client.post("/permits", permit.finish())
 }
 
 test "a permit survives a crash, and its number can't be used again" {
@@ -149,20 +139,6 @@ test "no condition is dropped, rounded or guessed" {
   })
 }
 
-fn page_of(number: Str) -> Reply { anonymous().get("/permits/{number}") }
-
-// What an officer reads on a page, from top to bottom, with a | between its parts. A form is given
-// as "(form)", and `form_on` reads what's in it.
-fn words_on(page: Reply) -> Text {
-  var body = copy (page.body.cut_text("<body>").1 else panic("the page has no body"))
-  if body.cut_text("<form") is (before, some(rest)) {
-    after = rest.cut_text("</form>").1 else panic("the form isn't closed")
-    body = "{before}<p>(form)</p>{after}"
-  }
-
-  texts_in(body).join(" | ")
-}
-
 test "the page lists a permit's stretches in the route's order" {
   with_server(() => {
     page = anonymous().get(post_permit(admin(), "OS-1").text_at("page"))
@@ -247,8 +223,6 @@ test "a bridge's name can't add markup to the page" {
     expect page.body.contains("&lt;h1&gt;REVOKED") and not page.body.contains("<h1>REVOKED")
   })
 }
-
-fn revoke(client: TestClient, number: Str) -> Reply { client.post("/permits/{number}/revoke", "") }
 
 test "a revoked permit's page says so first, and lists no stretches" {
   with_server(() => {
@@ -702,17 +676,6 @@ test "an intruder who keeps calling during the restart gets nothing from the new
   })
 }
 
-// The sheet's rows, with a | between their cells.
-fn sheet_rows(client: TestClient) -> List<Text> {
-  reply = client.get("/stretches.csv")
-  expect reply.status() == 200 and reply.header("content-type").starts_with("text/csv")
-  csv.rows(reply.body, ',').map(row => row.join("|"))
-}
-
-const sheet_header =
-  "permit|expires_at|stretch|first_bridge|last_bridge|bridge_count|speed_mph|lanes|escorts"
-    + "|first_road|first_milepost|last_road|last_milepost"
-
 test "the sheet has the stretches of every active permit, and of no other" {
   with_server(() => {
     script = new_key(admin()).client
@@ -781,7 +744,7 @@ test "a spreadsheet won't take a permit's number or a bridge's name for a date" 
 fn cells_for(names: [Text]) -> List<Text> {
   office = admin()
   expect post_permit(office, "OS-1", one_stretch_each(names)).status() == 201
-  csv.rows(office.get("/stretches.csv").body, ',')[1..].map(row => copy row[3])
+  csv.rows(sheet_text(office), ',')[1..].map(row => copy row[3])
 }
 
 test "any date or time in a name is marked as text" {
@@ -869,11 +832,8 @@ test "a name that can be read is shown as it was posted, in any script" {
     office = admin()
     route =
       one_stretch_each(["Mill\u{200b} Creek", "\u{200e}Mill", "A\tB\nC", "Río 橋", "גשר הירדן"])
-    expect post_permit(office, "OS-2", route).status() == 201
-    shown = stretches_on(page_of("OS-2").body)
-    expect_route(shown, route)
-    expect rows_in(office.get("/stretches.csv").body)
-      == rows_matching(shown, "OS-2", "2027-03-05T17:00:00Z")
+    shown = post_and_read(office, "OS-2", route)
+    expect rows_in(sheet_text(office)) == rows_matching(shown, "OS-2", usual_expiry)
   })
 }
 
@@ -891,7 +851,7 @@ test "any route is saved as posted if all its names can be read, and else not at
       expect stored_rows("permits").is_empty()
     } else {
       expect reply.status() == 201
-      rows = csv.rows(office.get("/stretches.csv").body, ',')
+      rows = csv.rows(sheet_text(office), ',')
       expect rows[1..].map(row => copy csv.unescape_formula(row[3])) == names
     }
   })
@@ -905,22 +865,12 @@ test "any route reads back from its page, and the sheet agrees" (recipes: RouteR
     var rows = List<Text>()
     for index, recipe in recipes {
       number = "OS-{index}"
-      route = route_from(recipe)
-      expect post_permit(office, number, route).status() == 201
-      shown = stretches_on(page_of(number).body)
-      expect_route(shown, route)
-      rows.append(rows_matching(shown, number, "2027-03-05T17:00:00Z"))
+      shown = post_and_read(office, number, route_from(recipe))
+      rows.append(rows_matching(shown, number, usual_expiry))
     }
 
-    expect rows_in(office.get("/stretches.csv").body) == rows
+    expect rows_in(sheet_text(office)) == rows
   })
-}
-
-// Some of these start with others, so that a lookup by a prefix would find the wrong permit.
-table Number | printed: Str {
-  first      | "OS-1"
-  second     | "OS-10"
-  third      | "OS-2"
 }
 
 // The actions happen on the hour from 09:00, and a permit expires at half past one of these.
@@ -996,7 +946,7 @@ test "after any action, every page and the sheet agree with a plain model" (acti
         rows.append(expect_page(number.printed, permits.get(number), hour))
       }
 
-      expect rows_in(script.get("/stretches.csv").body) == rows
+      expect rows_in(sheet_text(script)) == rows
     }
   })
 }
@@ -1025,7 +975,7 @@ test "a long route with every speed, lane and count of escorts reads back until 
       rows = expect_page("OS-1", permit, hour)
         + expect_page("OS-2", ModelPermit { ..permit, revoked_hour: 9 }, hour)
       expect rows.size == if hour == 9 { 200 } else { 0 }
-      expect rows_in(office.get("/stretches.csv").body) == rows
+      expect rows_in(sheet_text(office)) == rows
       wait(1h, jumps: 1)
     }
   })
@@ -1081,8 +1031,6 @@ fn OfficeRequest.send(self, caller: Caller) -> Reply {
     :revoke => revoke(client, number)
   }
 }
-
-fn status_on_page(number: Str) -> Text { words_on(page_of(number)).cut_text(" | ").0 }
 
 test "the log credits each change that an officer can see to the caller who made it, once" (
   requests: OfficeRequests,
@@ -1279,21 +1227,6 @@ test "once any bridge has a road or a milepost, the first that's missing is name
   })
 }
 
-// OS-9's form, if its roads are those of `looping_route`.
-fn form_with(selected: Str? = none, milepost: Str = "") -> Form {
-  forms.offering("OS-9", ["I-80", "US-6"], selected, milepost)
-}
-
-// The words between the header and the footer of OS-9's page, which has to be in force.
-fn main_words(page: Reply) -> Text {
-  expect page.header("cache-control").contains("no-store")
-  words = words_on(page)
-  after_header = words.strip_prefix(
-    "IN FORCE | Permit OS-9 is in force until 2027-03-05 17:00 UTC. | "
-  ) else panic("the page doesn't start with IN FORCE")
-  after_header.cut_text(" | Lane 1 is the rightmost").0
-}
-
 test "the page gives each bridge's road and milepost, and a stretch may change roads" {
   with_server(() => {
     expect post_permit(admin(), "OS-9", looping_route).status() == 201
@@ -1319,7 +1252,7 @@ test "a stretch's row ends with the places of its first and last bridges" {
   with_server(() => {
     office = admin()
     expect post_permit(office, "OS-9", looping_route).status() == 201
-    expect office.get("/stretches.csv").body.lines()[1..] == [
+    expect sheet_text(office).lines()[1..] == [
       "OS-9,2027-03-05T17:00:00Z,1,Mill,Elm,2,45,1 or 2,0,I-80,10,I-80,14.5",
       "OS-9,2027-03-05T17:00:00Z,2,Green,Oak,2,10,2,2,I-80,20.25,US-6,88",
       "OS-9,2027-03-05T17:00:00Z,3,Ash,Green West,2,30,1,1,US-6,80,i 80,20.25",
@@ -1350,29 +1283,6 @@ test "a name or a road such as 9 A is marked as text in the sheet, and not on a 
     expect sheet_rows(office)
       == [sheet_header, "A-1042|2027-03-05T17:00:00Z|1|{cell}|{cell}|1|20|1|0|{cell}|1|{cell}|1"]
   })
-}
-
-fn look_up(road: Str, milepost: Str, number: Str = "os-9") -> Reply {
-  ask(number, "road={road.percent_encode()}&milepost={milepost.percent_encode()}")
-}
-
-// Sends the query to both of the routes that take one. They have to give the same page.
-fn ask(number: Str, query: Str) -> Reply {
-  page = anonymous().get("/permits?number={number}&{query}")
-  other = anonymous().get("/permits/{number}?{query}")
-  expect other.status() == page.status() and other.body == page.body
-  expect page.header("cache-control").contains("no-store")
-  expect other.header("cache-control").contains("no-store")
-  page
-}
-
-// `road` and `milepost` are as the page has to give them. `road` is none if OS-9 doesn't list it.
-fn expect_answers(page: Reply, road: Str?, milepost: Str, answers: [Str]) {
-  line = "Looked up: {road else "the road that was typed"}, milepost {milepost}"
-  expect page.status() == 200
-  expect main_words(page) == "{line} | {answers.join(" | ")} | (form) | Show the whole route"
-  expect form_on(page.body) == form_with(road else forms.prompt, milepost)
-  expect page.body.contains(`<a href="/permits/OS-9">`)
 }
 
 test "a lookup between two bridges gives each its own stretch, and names no others" {
@@ -1687,14 +1597,6 @@ test "the front page's form has an optional road and milepost" {
   })
 }
 
-// Returns the stretches on the route's whole page.
-fn post_and_read(office: TestClient, number: Str, route: [PostedBridge]) -> List<ShownStretch> {
-  expect post_permit(office, number, route).status() == 201
-  shown = stretches_on(page_of(number).body)
-  expect_route(shown, route)
-  shown
-}
-
 fn expect_lookups(route: [PostedBridge], roads: [Str], mileposts: [Str]) {
   shown = post_and_read(admin(), "OS-9", route)
   offered = roads_to_offer(route)
@@ -1789,7 +1691,7 @@ test "roads and mileposts never change a permit's stretches" (steps: Steps) {
       _ = post_and_read(office, number, route_from(RouteRecipe { steps, has_roads }))
     }
 
-    rows = csv.rows(office.get("/stretches.csv").body, ',')[1..].map(row => row[1..9].join("|"))
+    rows = csv.rows(sheet_text(office), ',')[1..].map(row => row[1..9].join("|"))
     expect rows[..rows.size / 2] == rows[rows.size / 2..]
   })
 }

@@ -43,3 +43,10 @@ pub const looping_route: List<PostedBridge> = [
 pub const fast = "Speed limit | 45 mph | Allowed lanes | 1 or 2 | Escorts | 0"
 pub const slow = "Speed limit | 10 mph | Allowed lanes | 2 | Escorts | 2"
 pub const medium = "Speed limit | 30 mph | Allowed lanes | 1 | Escorts | 1"
+
+// Some of these start with others, so that a lookup by a prefix would find the wrong permit.
+pub table Number | printed: Str {
+  first          | "OS-1"
+  second         | "OS-10"
+  third          | "OS-2"
+}
