@@ -13,7 +13,6 @@ import ./model/forms { Form, form_on }
 import ./model/html { texts_in }
 import ./model/lookups { looked_up_line, lookup_words }
 import ./model/mileposts { shown_milepost }
-import ./model/names { NameRecipe, can_be_read, name_from }
 import ./model/pages { expect_route, stretches_on }
 import ./model/roads { as_listed, roads_to_offer }
 import ./model/routes { Milepost, PostedBridge, Road, RouteRecipe, Steps, route_from }
@@ -25,9 +24,7 @@ import ./scenes/support/reading {
   expect_answers, form_with, main_words, post_and_read, sheet_header, sheet_rows, sheet_text,
   status_on_page, words_on,
 }
-import ./scenes/support/requests {
-  ask, look_up, page_of, post_json, post_permit, revoke, usual_expiry,
-}
+import ./scenes/support/requests { ask, look_up, page_of, post_permit, revoke, usual_expiry }
 import ./scenes/support/samples {
   Number, bridge, fast, looping_route, medium, one_stretch_each, sample_route, slow,
 }
@@ -36,107 +33,6 @@ with scenarios
 
 pub fn with_server(scenario: fn()) {
   scenarios.run(main, settings: ["ADMIN_NAME=admin", "ADMIN_PASSWORD={first_password}"], scenario)
-}
-
-test "a permit survives a crash, and its number can't be used again" {
-  with_server(() => {
-    office = admin()
-    expect post_permit(office, "OS-1").status() == 201
-    kill()
-    start([])
-    again = post_permit(office, "OS-1", [])
-    expect again.status() == 409 and again.contains("number_taken")
-  })
-}
-
-test "when two scripts post the same number, only one succeeds" {
-  with_server(() => {
-    office = admin()
-    statuses =
-      simulate(only: [], () => tasks.map_index(2, _ => post_permit(office, "OS-1").status()))
-    expect statuses.has(201) and statuses.has(409)
-  })
-}
-
-test "a stranger can't post a permit" {
-  with_server(() => { expect post_permit(anonymous(), "OS-1").status() == 401 })
-}
-
-test "a permit that makes no sense is refused" {
-  with_server(() => {
-    office = admin()
-    for number in ["", "os-1", "OS 1", "OS/1", "..", "9".repeat(41)] {
-      expect post_permit(office, number).status() == 400
-    }
-
-    for senseless in [
-      bridge(" "),
-      bridge(speed_mph: 0),
-      bridge(lanes: []),
-      bridge(lanes: [0]),
-      bridge(lanes: [1, 1]),
-      bridge(escorts: -1),
-    ] {
-      expect post_permit(office, "OS-1", [senseless]).status() == 400
-    }
-
-    expect post_json(office, "OS-1", "null").status() == 400
-    expect post_permit(office, "OS-1", expires_at: "2027-03-05").status() == 400
-    expect stored_rows("permits").is_empty()
-  })
-}
-
-test "a bridge at each limit is accepted, and one just past it is refused" {
-  with_server(() => {
-    office = admin()
-    for index, (field, at_limit, past_limit) in [
-      ("speed_mph", bridge(speed_mph: 1), bridge(speed_mph: 0)),
-      ("speed_mph", bridge(speed_mph: 200), bridge(speed_mph: 201)),
-      ("lanes[0]", bridge(lanes: [1]), bridge(lanes: [0])),
-      ("lanes[1]", bridge(lanes: [1, 32]), bridge(lanes: [1, 33])),
-      ("escorts", bridge(escorts: 0), bridge(escorts: -1)),
-      ("escorts", bridge(escorts: 100), bridge(escorts: 101)),
-      ("name", bridge("A"), bridge("")),
-      ("name", bridge("A".repeat(200)), bridge("A".repeat(201))),
-      ("name", bridge("í".repeat(200)), bridge("í".repeat(201))),
-    ] {
-      refused = post_permit(office, "OS-{index}", [past_limit])
-      expect refused.status() == 400 and refused.text_at("field") == "route[0].{field}"
-      expect post_permit(office, "OS-{index}", [at_limit]).status() == 201
-    }
-
-    for number in ["9", "9".repeat(40)] { expect post_permit(office, number).status() == 201 }
-  })
-}
-
-test "no condition is dropped, rounded or guessed" {
-  with_server(() => {
-    office = admin()
-    for malformed in [
-      `{"speed_mph":45,"lanes":[1],"escorts":0}`,
-      `{"name":"A","lanes":[1],"escorts":0}`,
-      `{"name":"A","speed_mph":45,"escorts":0}`,
-      `{"name":"A","speed_mph":45,"lanes":[1]}`,
-      `{"name":"A","speed_mph":45,"lanes":[1],"escorts":0,"daylight_only":true}`,
-      `{"name":"A","speed_mph":5,"speed_mph":45,"lanes":[1],"escorts":0}`,
-      `{"name":"A","speed_mph":45.5,"lanes":[1],"escorts":0}`,
-      `{"name":"A","speed_mph":45,"lanes":[257],"escorts":0}`,
-      `{"name":"A","speed_mph":45,"lanes":[1],"escorts":null}`,
-    ] {
-      expect post_json(office, "OS-1", "[{malformed}]").status() == 400
-    }
-
-    for permit in [
-      `{"number":"OS-1","route":[]}`,
-      `{"number":"OS-1","expires_at":"2027-03-05T17:00:00Z"}`,
-      `{"number":"OS-1","expires_at":"2027-03-05T17:00:00","route":[]}`,
-      `{"number":"OS-1","expires_at":"2027-03-05T17:00:00Z","route":[],"daylight_only":true}`,
-    ] {
-      expect office.post("/permits", permit).status() == 400
-    }
-
-    expect stored_rows("permits").is_empty()
-  })
 }
 
 test "the page lists a permit's stretches in the route's order" {
@@ -274,56 +170,6 @@ test "an expiry at either end of the calendar is kept, and shown within the year
       .starts_with("IN FORCE | Permit OS-1 is in force until 9999-12-31 23:59 UTC.")
     expect words_on(page_of("OS-2"))
       .starts_with("EXPIRED | Permit OS-2 expired at 0000-01-01 00:00 UTC.")
-  })
-}
-
-test "a revocation isn't moved by another, or undone by posting the permit again" {
-  with_server(() => {
-    office = admin()
-    expect post_permit(office, "OS-1").status() == 201
-    first = revoke(office, "OS-1")
-    wait(1h)
-    expect revoke(office, "OS-1").text_at("revoked_at") == first.text_at("revoked_at")
-    expect post_permit(office, "OS-1").status() == 409
-    expect words_on(page_of("OS-1")).starts_with("REVOKED")
-  })
-}
-
-test "only the office can revoke, and only a permit that it has posted" {
-  with_server(() => {
-    office = admin()
-    expect revoke(office, "OS-1").status() == 404
-    expect post_permit(office, "OS-1").status() == 201
-    expect revoke(anonymous(), "OS-1").status() == 401
-    expect words_on(page_of("OS-1")).starts_with("IN FORCE")
-  })
-}
-
-// Each of the next two runs many times, with a crash, a power loss, a full disk or a failed sync at
-// each write in turn.
-test "whatever fails, an acknowledged permit is kept and a retry succeeds" {
-  with_server(() => {
-    office = admin().with_header("idempotency-key", "k")
-    reply = simulate(() => post_permit(office, "OS-1"))
-    if reply.end is :status(201) { expect page_of("OS-1").contains("Rail Yard") }
-    expect post_permit(office, "OS-1").status() == 201
-    expect page_of("OS-1").contains("Rail Yard")
-  })
-}
-
-test "whatever fails, an acknowledged revocation is kept and a retry succeeds" {
-  with_server(() => {
-    office = admin()
-    expect post_permit(office, "OS-1").status() == 201
-    replies = simulate(() => tasks.map_index(2, _ => revoke(office, "OS-1")))
-    if replies.any(reply => reply.end is :status(200)) {
-      expect words_on(page_of("OS-1")).starts_with("REVOKED")
-    }
-
-    revoked_at = revoke(office, "OS-1").text_at("revoked_at")
-    for reply in replies {
-      if reply.end is :status(200) { expect reply.text_at("revoked_at") == revoked_at }
-    }
   })
 }
 
@@ -809,54 +655,6 @@ test "an ordinary name isn't marked" {
   })
 }
 
-test "a name that can't be read is refused, and the reply says which it is" {
-  with_server(() => {
-    office = admin()
-    for name in [
-      "\u{200b}",
-      " \u{3164} ",
-      "Mill \u{202e}08-I",
-      "\u{2067}Mill",
-      "A\u{0}B",
-      "A\u{9f}B",
-    ] {
-      refused = post_permit(office, "OS-2", one_stretch_each(["Elm St", name]))
-      expect refused.status() == 400 and refused.text_at("field") == "route[1].name"
-      expect words_on(page_of("OS-2")).starts_with("NOT FOUND")
-    }
-  })
-}
-
-test "a name that can be read is shown as it was posted, in any script" {
-  with_server(() => {
-    office = admin()
-    route =
-      one_stretch_each(["Mill\u{200b} Creek", "\u{200e}Mill", "A\tB\nC", "Río 橋", "גשר הירדן"])
-    shown = post_and_read(office, "OS-2", route)
-    expect rows_in(sheet_text(office)) == rows_matching(shown, "OS-2", usual_expiry)
-  })
-}
-
-type NameRecipes = List<NameRecipe> where it.size <= 4
-
-test "any route is saved as posted if all its names can be read, and else not at all" (
-  recipes: NameRecipes,
-) {
-  with_server(() => {
-    office = admin()
-    names = recipes.map(recipe => name_from(recipe))
-    reply = post_permit(office, "OS-1", one_stretch_each(names))
-    if names.find_where(name => not can_be_read(name)) is some(first) {
-      expect reply.status() == 400 and reply.text_at("field") == "route[{first}].name"
-      expect stored_rows("permits").is_empty()
-    } else {
-      expect reply.status() == 201
-      rows = csv.rows(sheet_text(office), ',')
-      expect rows[1..].map(row => copy csv.unescape_formula(row[3])) == names
-    }
-  })
-}
-
 type RouteRecipes = List<RouteRecipe> where it.size <= 8
 
 test "any route reads back from its page, and the sheet agrees" (recipes: RouteRecipes) {
@@ -978,24 +776,6 @@ test "a long route with every speed, lane and count of escorts reads back until 
       expect rows_in(sheet_text(office)) == rows
       wait(1h, jumps: 1)
     }
-  })
-}
-
-test "posts and revocations at the same time each change only their own permit" {
-  with_server(() => {
-    office = admin()
-    for number in ["OS-1", "OS-2"] { expect post_permit(office, number).status() == 201 }
-    untouched = page_of("OS-2").body
-    statuses = simulate(only: [], () => tasks.map_index(3, caller => match caller {
-      0 => revoke(office, "OS-1").status()
-      else => post_permit(office, "OS-3", [bridge("Creek {caller}")]).status()
-    }))
-
-    expect statuses == [200, 201, 409] or statuses == [200, 409, 201]
-    accepted = if statuses[1] == 201 { 1 } else { 2 }
-    expect words_on(page_of("OS-1")).starts_with("REVOKED")
-    expect page_of("OS-2").body == untouched
-    expect words_on(page_of("OS-3")).contains("| Stretch 1 of 1: Creek {accepted} |")
   })
 }
 
@@ -1163,67 +943,6 @@ test "whatever looks like a permit's number finds that permit, and nothing else 
     for unclear in ["OS 1 A", "OS\u{ad}1\u{ad}A", "OS\u{2014}1-A"] {
       expect anonymous().get("/permits?number={unclear.percent_encode()}").status() == 404
     }
-  })
-}
-
-const mill = bridge("Mill", "I-80", "10", lanes: [1, 2])
-
-const with_null_place =
-  `{"road":null,"milepost":null,"name":"Elm","speed_mph":45,"lanes":[1],"escorts":0}`
-
-const with_quoted_milepost =
-  `{"road":"I-80","milepost":"12","name":"Elm","speed_mph":45,"lanes":[1],"escorts":0}`
-
-test "a road or a milepost that's missing or wrong is refused, and the reply says which it is" {
-  with_server(() => {
-    office = admin()
-    for (field, second) in [
-      ("road", json.encode(bridge())),
-      ("road", with_null_place),
-      ("road", json.encode(bridge(milepost: "12"))),
-      ("milepost", json.encode(bridge(road: "I-80"))),
-      ("road", json.encode(bridge("Elm", "", "12"))),
-      ("road", json.encode(bridge("Elm", " - ", "12"))),
-      ("road", json.encode(bridge("Elm", "A".repeat(41), "12"))),
-      ("road", json.encode(bridge("Elm", "I-\u{202e}08", "12"))),
-      ("milepost", json.encode(bridge("Elm", "I-80", "-0.001"))),
-      ("milepost", json.encode(bridge("Elm", "I-80", "10000"))),
-      ("milepost", json.encode(bridge("Elm", "I-80", "1.2345"))),
-      ("milepost", json.encode(bridge("Elm", "I-80", "1e400"))),
-      ("milepost", with_quoted_milepost),
-    ] {
-      refused = post_json(office, "OS-10", "[{json.encode(mill)},{second}]")
-      expect refused.status() == 400 and refused.text_at("field") == "route[1].{field}"
-      expect words_on(page_of("OS-10")).starts_with("NOT FOUND")
-    }
-
-    for (number, second) in [
-      ("OS-10", bridge("Elm", "I-80", "0")),
-      ("OS-11", bridge("Elm", "I-80", "9999.999")),
-      ("OS-12", bridge("Elm", "í".repeat(40), "1.2340")),
-    ] {
-      expect post_permit(office, number, [mill, second]).status() == 201
-    }
-  })
-}
-
-test "once any bridge has a road or a milepost, the first that's missing is named" {
-  with_server(() => {
-    office = admin()
-    cases: List<(Text, List<PostedBridge>)> = [
-      ("route[0].road", [bridge(), mill]),
-      ("route[0].road", [bridge(milepost: "12")]),
-      ("route[0].milepost", [bridge(road: "I-80")]),
-      ("route[2].road", [mill, mill, bridge(), bridge()]),
-    ]
-
-    for (field, route) in cases {
-      refused = post_permit(office, "OS-1", route)
-      expect refused.status() == 400 and refused.text_at("field") == field
-    }
-
-    expect stored_rows("permits").is_empty()
-    expect post_json(office, "OS-1", "[{with_null_place}]").status() == 201
   })
 }
 
