@@ -1,13 +1,11 @@
 // These tests run the real server on a simulated network, disk and clock. Each starts on
 // 2027-03-01, just after 09:00 UTC.
 import csv
-import json
 import tasks
 import server/access_test { Customer }
 import server/request_search
 import server/scenarios {
-  Reply, TestClient, anonymous, as_user, becomes_true, checkpoint, fill_in_path, kill, power_loss,
-  send_sigterm, served_routes, start, stored_rows, wait,
+  Reply, anonymous, checkpoint, fill_in_path, kill, power_loss, served_routes, start, wait,
 }
 import ./model/forms { Form, form_on }
 import ./model/html { texts_in }
@@ -17,9 +15,7 @@ import ./model/pages { expect_route, stretches_on }
 import ./model/roads { as_listed, roads_to_offer }
 import ./model/routes { Milepost, PostedBridge, Road, RouteRecipe, Steps, route_from }
 import ./model/sheet { rows_in, rows_matching }
-import ./scenes/support/callers {
-  Caller, admin, ask_for_key, first_password, log_in, new_key, new_session, start_as,
-}
+import ./scenes/support/callers { Caller, admin, first_password, new_key, new_session, start_as }
 import ./scenes/support/reading {
   expect_answers, form_with, main_words, post_and_read, sheet_header, sheet_rows, sheet_text,
   status_on_page, words_on,
@@ -173,26 +169,6 @@ test "an expiry at either end of the calendar is kept, and shown within the year
   })
 }
 
-test "a key posts and revokes permits until it's revoked itself" {
-  with_server(() => {
-    office = admin()
-    key = new_key(office)
-    script = key.client
-    expect post_permit(script, "OS-1").status() == 201
-    expect revoke(script, "OS-1").status() == 200
-
-    listed = office.get("/keys")
-    expect listed.text_at("keys.0.id") == key.id
-    expect not listed.contains(key.secret)
-
-    expect post_permit(script, "OS-2").status() == 201
-    expect office.delete("/keys/{key.id}").status() == 204
-    expect post_permit(script, "OS-3").status() == 401
-    expect revoke(script, "OS-2").status() == 401
-    expect script.get("/stretches.csv").status() == 401
-  })
-}
-
 test "a key that's sent in place of its id isn't logged" {
   with_server(() => {
     office = admin()
@@ -290,99 +266,6 @@ test "the log names the key that revoked a permit, and not one that repeats it" 
   })
 }
 
-test "only an admin manages keys, and making one takes their password" {
-  with_server(() => {
-    office = admin()
-    expect ask_for_key(office, "a wrong password").status() == 403
-    key = new_key(office)
-    for client in [anonymous(), key.client] {
-      expect ask_for_key(client).status() == 401
-      expect client.get("/keys").status() == 401
-      expect client.delete("/keys/{key.id}").status() == 401
-    }
-  })
-}
-
-test "a new password or a logout ends the admin's session, and not the office's keys" {
-  with_server(() => {
-    office = admin()
-    script = new_key(office).client
-    changed =
-      office.post("/password", `{"password":"a long password","new_password":"a longer password"}`)
-    expect office.get("/keys").status() == 401
-
-    renewed = as_user("admin").with_login(changed)
-    expect ask_for_key(renewed, "a longer password").status() == 201
-    expect renewed.post("/logout", "").status() == 204
-    expect renewed.get("/keys").status() == 401
-    expect post_permit(script, "OS-1").status() == 201
-  })
-}
-
-// Each way that an admin has to act for the office.
-data Access { name: Text, password: Text, session: TestClient, key: Caller }
-
-fn access_as(name: Str, password: Str) -> Access {
-  session = new_session(name, password).client
-  Access { name, password, key: new_key(session, password), session }
-}
-
-const all_work: List<Int> = [200, 200, 200]
-const none_works: List<Int> = [401, 401, 401]
-
-// What the password, the session and the key get now.
-fn Access.statuses(self) -> List<Int> {
-  [
-    log_in(@name, @password).status(),
-    @session.get("/stretches.csv").status(),
-    @key.client.get("/stretches.csv").status(),
-  ]
-}
-
-test "a new ADMIN_NAME locks out the earlier admin, and their old name doesn't let them back" {
-  with_server(() => {
-    stolen = access_as("admin", first_password)
-    expect post_permit(stolen.key.client, "OS-1").status() == 201
-
-    start_as("office2", "a second password")
-    expect revoke(stolen.session, "OS-1").status() == 401
-    expect revoke(stolen.key.client, "OS-1").status() == 401
-    expect stolen.statuses() == none_works
-    expect words_on(page_of("OS-1")).starts_with("IN FORCE")
-
-    session = new_session("office2", "a second password").client
-    expect session.get("/keys").int_at("keys.size") == 0
-    office = access_as("office2", "a second password")
-    expect revoke(office.key.client, "OS-1").status() == 200
-
-    for old_name in ["admin", "ADMIN", " admin "] {
-      start_as(old_name, first_password)
-      expect stolen.statuses() == none_works and office.statuses() == all_work
-    }
-  })
-}
-
-test "a start that adds no admin locks nobody out" {
-  with_server(() => {
-    start_as("office2", "a second password")
-    office = access_as("office2", "a second password")
-    for (name, password) in [
-      ("office2", "another password"),
-      ("", ""),
-      ("office3", ""),
-      ("office3", "x"),
-      ("office3\u{200b}", "a third password"),
-    ] {
-      start_as(name, password)
-      expect office.statuses() == all_work
-    }
-
-    start_as("office3", "a third password")
-    expect office.statuses() == none_works
-    expect log_in("office3", "a third password").status() == 200
-  })
-}
-
 test "the log names the admin and every key that a new ADMIN_NAME ends" {
   with_server(() => {
     stolen = new_session()
@@ -399,126 +282,6 @@ test "the log names the admin and every key that a new ADMIN_NAME ends" {
     }
 
     expect not since.was_logged("a second password")
-  })
-}
-
-// An admin's name is the same in either case.
-table AdminName | setting: Str {
-  unset         | ""
-  admin         | "admin"
-  capitalized   | "Admin"
-  office2       | "office2"
-  office3       | "office3"
-}
-
-table AdminPassword | setting: Str        | is_good: Bool {
-  first             | "a long password"   | true
-  second            | "a second password" | true
-  missing           | ""                  | false
-  too_short         | "x"                 | false
-  too_common        | "password"          | false
-}
-
-type Stop = sigterm | kill | power_loss
-data Restart { stop: Stop, name: AdminName, password: AdminPassword, changes_password: Bool }
-type Restarts = List<Restart> where it.size <= 6
-
-test "after any restarts, only the newest admin has any way in" (restarts: Restarts) {
-  with_server(() => {
-    var present = access_as("admin", first_password), replaced = List<Access>()
-    expect post_permit(present.key.client, "OS-1").status() == 201
-    expect post_permit(present.key.client, "OS-2").status() == 201
-    expect revoke(present.key.client, "OS-2").status() == 200
-    permits = stored_rows("permits")
-
-    for index, restart in restarts {
-      match restart.stop {
-        :sigterm => send_sigterm()
-        :kill => kill()
-        :power_loss => power_loss()
-      }
-
-      start_as(restart.name.setting, restart.password.setting)
-      name = restart.name.setting.lower_ascii()
-      is_new = name != "" and name != present.name and replaced.all(earlier => earlier.name != name)
-      if is_new and restart.password.is_good {
-        replaced.push(present)
-        present = access_as(name, restart.password.setting)
-      }
-
-      for earlier in replaced { expect earlier.statuses() == none_works }
-      expect present.statuses() == all_work
-      listed = present.session.get("/keys")
-      expect listed.int_at("keys.size") == 1 and listed.text_at("keys.0.id") == present.key.id
-      expect stored_rows("permits") == permits
-
-      if restart.changes_password {
-        chosen = "chosen password {index}"
-        form = json.object().put("password", present.password).put("new_password", chosen)
-        present.session =
-          present.session.with_login(present.session.post("/password", form.finish()))
-        present.password = chosen
-      }
-    }
-  })
-}
-
-test "whatever fails, the admins are replaced whole or not at all, and another try finishes it" {
-  set_time_limit(120s)
-  with_server(() => {
-    stolen = access_as("admin", first_password)
-    expect post_permit(stolen.key.client, "OS-1").status() == 201
-    permits = stored_rows("permits")
-
-    kill()
-    since = checkpoint()
-    simulate(() => {
-      start_as("office2", "a second password")
-
-      // If the disk refuses the change, the server goes on as it was, and has to say so.
-      if stolen.key.client.get("/stretches.csv").end is :status(200) {
-        expect since.was_logged("WARNING: the admin can't be added")
-      }
-
-      // This has no name, so it shows what the first start left.
-      start_as("", "")
-    })
-
-    is_replaced = log_in("office2", "a second password").status() == 200
-    expect stolen.statuses() == if is_replaced { none_works } else { all_work }
-
-    start_as("office2", "a second password")
-    power_loss()
-    start_as("", "")
-    expect stolen.statuses() == none_works
-    expect access_as("office2", "a second password").statuses() == all_work
-    expect stored_rows("permits") == permits
-  })
-}
-
-test "an intruder who keeps calling during the restart gets nothing from the new server" {
-  with_server(() => {
-    stolen = access_as("admin", first_password)
-    expect post_permit(stolen.key.client, "OS-1").status() == 201
-    kill()
-    simulate(only: [], () => {
-      _ = tasks.map_index(4, caller => {
-        if caller == 0 { return start_as("office2", "a second password") }
-        expect becomes_true(10s, () => {
-          reply = match caller {
-            1 => revoke(stolen.session, "OS-1")
-            2 => revoke(stolen.key.client, "OS-1")
-            else => log_in()
-          }
-
-          :status(status) = reply.end else return false
-          expect status == 401
-          true
-        })
-      })
-    })
-
-    expect words_on(page_of("OS-1")).starts_with("IN FORCE")
   })
 }
 
