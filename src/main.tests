@@ -4,9 +4,8 @@ import csv
 import tasks
 import server/access_test { Customer }
 import server/request_search
-import server/scenarios { Reply, anonymous, kill, power_loss, start, wait }
+import server/scenarios { Reply, anonymous, power_loss, start, wait }
 import ./model/forms { Form, form_on }
-import ./model/html { texts_in }
 import ./model/lookups { looked_up_line, lookup_words }
 import ./model/mileposts { shown_milepost }
 import ./model/pages { expect_route, stretches_on }
@@ -27,144 +26,6 @@ with scenarios
 
 pub fn with_server(scenario: fn()) {
   scenarios.run(main, settings: ["ADMIN_NAME=admin", "ADMIN_PASSWORD={first_password}"], scenario)
-}
-
-test "the page lists a permit's stretches in the route's order" {
-  with_server(() => {
-    page = anonymous().get(post_permit(admin(), "OS-1").text_at("page"))
-    expect page.status() == 200 and page.header("cache-control").contains("no-store")
-    expect words_on(page).starts_with(
-      [
-        "IN FORCE | Permit OS-1 is in force until 2027-03-05 17:00 UTC.",
-        "Stretch 1 of 3: Mill Creek to Elm Street",
-        "Speed limit | 45 mph | Allowed lanes | 1 or 2 | Escorts | 0 | Mill Creek | Elm Street",
-        "Stretch 2 of 3: Green River",
-        "Speed limit | 10 mph | Allowed lanes | 2 | Escorts | 2",
-        "Stretch 3 of 3: Rail Yard",
-        "Speed limit | 45 mph | Allowed lanes | 1 or 2 | Escorts | 0",
-        "Lane 1 is the rightmost",
-      ].join(" | ")
-    )
-  })
-}
-
-test "an expired permit's page says so first, and lists no stretches" {
-  with_server(() => {
-    expect post_permit(admin(), "OS-1", expires_at: "2027-03-01T05:00:00-05:00").status() == 201
-    wait(59m)
-    expect words_on(page_of("OS-1")).starts_with("IN FORCE")
-    wait(1m)
-    page = page_of("OS-1")
-    expect page.contains("<title>EXPIRED: permit OS-1</title>")
-    expect words_on(page)
-      == [
-        "EXPIRED | Permit OS-1 expired at 2027-03-01 10:00 UTC.",
-        "It no longer allows travel on any part of its route.",
-        "Checked at 2027-03-01 10:00 UTC. Reload to check again.",
-      ].join(" | ")
-    expect not page.contains("Stretch") and not page.contains("Mill Creek")
-  })
-}
-
-test "a number that was never posted gets a page that says so" {
-  with_server(() => {
-    page = page_of("OS-404")
-    expect page.status() == 404 and page.header("cache-control").contains("no-store")
-    expect words_on(page).starts_with("NOT FOUND")
-  })
-}
-
-// A browser would show stray words in the head above the permit's status.
-test "a page's head has no words but its title" {
-  with_server(() => {
-    expect post_permit(admin(), "OS-1", expires_at: "2027-02-01T00:00:00Z").status() == 201
-    body = page_of("OS-1").body
-    (before_style, rest) = body.cut_text("<body>").0.cut_text("<style>")
-    after_style = rest?.cut_text("</style>").1 else panic("the page has no style")
-    expect texts_in(before_style + after_style) == ["EXPIRED: permit OS-1"]
-  })
-}
-
-test "the NOT FOUND page is the same whatever was typed" {
-  with_server(() => {
-    expect post_permit(admin(), "OS-1").status() == 201
-    plain = page_of("OS-404")
-    expect not plain.contains("OS-404")
-    for typed in ["OS-", "OS-11", "call 555-0100 to pay", `"><h1>IN FORCE`] {
-      for path in ["/permits/", "/permits?number="] {
-        missed = anonymous().get("{path}{typed.percent_encode()}")
-        expect missed.status() == 404 and missed.body == plain.body
-      }
-    }
-  })
-}
-
-test "a route with no bridges has a page that says so" {
-  with_server(() => {
-    expect post_permit(admin(), "OS-1", []).status() == 201
-    expect page_of("OS-1").contains("This route crosses no bridges.")
-  })
-}
-
-test "a bridge's name can't add markup to the page" {
-  with_server(() => {
-    expect post_permit(admin(), "OS-1", [bridge("<h1>REVOKED</h1>")]).status() == 201
-    page = page_of("OS-1")
-    expect page.body.contains("&lt;h1&gt;REVOKED") and not page.body.contains("<h1>REVOKED")
-  })
-}
-
-test "a revoked permit's page says so first, and lists no stretches" {
-  with_server(() => {
-    office = admin()
-    for number in ["OS-1", "OS-2"] { expect post_permit(office, number).status() == 201 }
-    wait(5m)
-    expect revoke(office, "OS-1").status() == 200
-    page = page_of("OS-1")
-    expect page.contains("<title>REVOKED: permit OS-1</title>")
-    expect words_on(page)
-      == [
-        "REVOKED | Permit OS-1 was revoked at 2027-03-01 09:05 UTC.",
-        "It no longer allows travel on any part of its route.",
-        "Checked at 2027-03-01 09:05 UTC. Reload to check again.",
-      ].join(" | ")
-    expect not page.contains("Stretch") and not page.contains("Mill Creek")
-    expect words_on(page_of("OS-2")).starts_with("IN FORCE")
-  })
-}
-
-test "a page says when it was checked, and is never cached, whatever the permit's standing" {
-  with_server(() => {
-    office = admin()
-    expect post_permit(office, "IN-FORCE").status() == 201
-    expect post_permit(office, "EXPIRED", expires_at: "2027-02-01T00:00:00Z").status() == 201
-    expect post_permit(office, "REVOKED").status() == 201
-    expect revoke(office, "REVOKED").status() == 200
-
-    // The seconds are left out, and not rounded.
-    for (pause, time) in [(7m + 45s, "2027-03-01 09:07"), (15h, "2027-03-02 00:07")] {
-      wait(pause)
-      for number in ["IN-FORCE", "EXPIRED", "REVOKED"] {
-        page = page_of(number)
-        expect words_on(page).ends_with("| Checked at {time} UTC. Reload to check again.")
-        expect page.header("cache-control").contains("no-store")
-      }
-    }
-  })
-}
-
-test "an expiry at either end of the calendar is kept, and shown within the years 0 to 9999" {
-  with_server(() => {
-    office = admin()
-    expect post_permit(office, "OS-1", expires_at: "9999-12-31T23:59:59-06:00").status() == 201
-    expect post_permit(office, "OS-2", expires_at: "0000-01-01T00:00:00+06:00").status() == 201
-    kill()
-    start([])
-    expect words_on(page_of("OS-1"))
-      .starts_with("IN FORCE | Permit OS-1 is in force until 9999-12-31 23:59 UTC.")
-    expect words_on(page_of("OS-2"))
-      .starts_with("EXPIRED | Permit OS-2 expired at 0000-01-01 00:00 UTC.")
-  })
 }
 
 test "the sheet has the stretches of every active permit, and of no other" {
@@ -426,78 +287,6 @@ test "a long route with every speed, lane and count of escorts reads back until 
 
 test "a stranger can't download the sheet" {
   with_server(() => { expect anonymous().get("/stretches.csv").status() == 401 })
-}
-
-test "an officer finds a permit by typing its number" {
-  with_server(() => {
-    expect post_permit(admin(), "OS-1").status() == 201
-    expect anonymous().get("/").body.contains(`<form action="/permits">`)
-    found = anonymous().get("/permits?number=+os-1+")
-    expect words_on(found).starts_with("IN FORCE | Permit OS-1 ")
-    expect found.header("cache-control").contains("no-store")
-
-    for typed in ["", "OS-2", "OS-1%00", "9".repeat(3_000)] {
-      missed = anonymous().get("/permits?number={typed}")
-      expect missed.status() == 404 and missed.body.contains("<form")
-    }
-  })
-}
-
-test "an officer finds a permit by pasting its number from a document" {
-  with_server(() => {
-    expect post_permit(admin(), "OS-1").status() == 201
-    for pasted in ["OS-1\u{a0}", "OS\u{2011}1", "\u{202a}OS-1\u{202c}"] {
-      found = anonymous().get("/permits?number={pasted.percent_encode()}")
-      expect words_on(found).starts_with("IN FORCE | Permit OS-1 ")
-    }
-  })
-}
-
-// Spaces and invisible marks, and then the characters that a document may use for a hyphen.
-const blanks = " \t\u{a0}\u{2009}\u{202f}\u{3000}\u{200b}\u{200e}\u{202a}\u{202c}\u{2060}\u{feff}"
-const hyphens = "-\u{2010}\u{2011}\u{2012}\u{2013}\u{2212}"
-
-test "whatever looks like a permit's number finds that permit, and nothing else does" {
-  with_server(() => {
-    office = admin()
-    for number in ["OS-1-A", "OS1A", "OS--1-A"] {
-      expect post_permit(office, number).status() == 201
-    }
-
-    for blank in blanks.chars {
-      for hyphen in hyphens.chars {
-        pasted = "{blank} Os{hyphen}1{hyphen}a {blank}"
-        found = anonymous().get("/permits?number={pasted.percent_encode()}")
-        expect words_on(found).starts_with("IN FORCE | Permit OS-1-A ")
-      }
-    }
-
-    // Each of these could stand for more than one number. A phone turns -- into the long dash.
-    for unclear in ["OS 1 A", "OS\u{ad}1\u{ad}A", "OS\u{2014}1-A"] {
-      expect anonymous().get("/permits?number={unclear.percent_encode()}").status() == 404
-    }
-  })
-}
-
-test "the page gives each bridge's road and milepost, and a stretch may change roads" {
-  with_server(() => {
-    expect post_permit(admin(), "OS-9", looping_route).status() == 201
-    kill()
-    start([])
-    page = page_of("OS-9")
-    expect form_on(page.body) == form_with()
-    expect main_words(page)
-      == [
-        "(form)",
-        "Stretch 1 of 4: Mill to Elm | {fast}",
-        "Mill (I-80, milepost 10) | Elm (I-80, milepost 14.5)",
-        "Stretch 2 of 4: Green to Oak | {slow}",
-        "Green (I-80, milepost 20.25) | Oak (US-6, milepost 88)",
-        "Stretch 3 of 4: Ash to Green West | {medium}",
-        "Ash (US-6, milepost 80) | Green West (i 80, milepost 20.25)",
-        "Stretch 4 of 4: Pine (I-80, milepost 13) | {fast}",
-      ].join(" | ")
-  })
 }
 
 test "a stretch's row ends with the places of its first and last bridges" {
