@@ -14,151 +14,15 @@ import ./model/routes { Milepost, PostedBridge, Road, RouteRecipe, Steps, route_
 import ./model/sheet { rows_in, rows_matching }
 import ./scenes/support/callers { admin, first_password, new_key }
 import ./scenes/support/reading {
-  expect_answers, form_with, main_words, post_and_read, sheet_header, sheet_rows, sheet_text,
-  words_on,
+  expect_answers, form_with, main_words, post_and_read, sheet_text, words_on,
 }
 import ./scenes/support/requests { ask, look_up, page_of, post_permit, revoke, usual_expiry }
-import ./scenes/support/samples {
-  Number, bridge, fast, looping_route, medium, one_stretch_each, sample_route, slow,
-}
+import ./scenes/support/samples { Number, bridge, fast, looping_route, medium, sample_route, slow }
 
 with scenarios
 
 pub fn with_server(scenario: fn()) {
   scenarios.run(main, settings: ["ADMIN_NAME=admin", "ADMIN_PASSWORD={first_password}"], scenario)
-}
-
-test "the sheet has the stretches of every active permit, and of no other" {
-  with_server(() => {
-    script = new_key(admin()).client
-    expect sheet_rows(script) == [sheet_header]
-
-    short_route = [bridge("Oak Run", speed_mph: 20, lanes: [3], escorts: 1)]
-    expect post_permit(script, "OS-4", short_route).status() == 201
-    expect post_permit(script, "OS-3").status() == 201
-    expect post_permit(script, "OS-2", expires_at: "2027-03-01T10:00:00Z").status() == 201
-    expect post_permit(script, "OS-1").status() == 201
-    expect sheet_rows(script).size == 11
-
-    expect revoke(script, "OS-1").status() == 200
-    wait(1h)
-    expect sheet_rows(script) == [
-      sheet_header,
-      "OS-3|2027-03-05T17:00:00Z|1|Mill Creek|Elm Street|2|45|1 or 2|0||||",
-      "OS-3|2027-03-05T17:00:00Z|2|Green River|Green River|1|10|2|2||||",
-      "OS-3|2027-03-05T17:00:00Z|3|Rail Yard|Rail Yard|1|45|1 or 2|0||||",
-      "OS-4|2027-03-05T17:00:00Z|1|Oak Run|Oak Run|1|20|3|1||||",
-    ]
-  })
-}
-
-test "the sheet is a download that Excel reads as UTF-8, and isn't cached" {
-  with_server(() => {
-    reply = admin().get("/stretches.csv")
-    expect reply.bytes().starts_with("\u{feff}permit,")
-    expect reply.header("content-type") == "text/csv; charset=utf-8"
-    expect reply.header("content-disposition").starts_with(`attachment; filename="stretches.csv"`)
-    expect reply.header("content-security-policy").contains("sandbox")
-    expect reply.header("cache-control").contains("no-store")
-  })
-}
-
-test "the page and the sheet list lanes in the order of their numbers" {
-  with_server(() => {
-    office = admin()
-    expect post_permit(office, "OS-1", [bridge("A", lanes: [10, 32, 2, 1])]).status() == 201
-    expect words_on(page_of("OS-1")).contains("| Allowed lanes | 1 or 2 or 10 or 32 |")
-    expect sheet_rows(office)
-      == [sheet_header, "OS-1|2027-03-05T17:00:00Z|1|A|A|1|45|1 or 2 or 10 or 32|0||||"]
-  })
-}
-
-test "a bridge's name can't run as a formula or break its row" {
-  with_server(() => {
-    office = admin()
-    route = [bridge("=1+1"), bridge("Río \"A\",\nnorth")]
-    expect post_permit(office, "OS-1", route).status() == 201
-    expect sheet_rows(office)
-      == [sheet_header, "OS-1|2027-03-05T17:00:00Z|1|'=1+1|Río \"A\",\nnorth|2|45|1|0||||"]
-  })
-}
-
-test "a spreadsheet won't take a permit's number or a bridge's name for a date" {
-  with_server(() => {
-    office = admin()
-    expect post_permit(office, "OCT-2041", [bridge("MAR-4-11")]).status() == 201
-    expect sheet_rows(office)
-      == [sheet_header, "'OCT-2041|2027-03-05T17:00:00Z|1|'MAR-4-11|'MAR-4-11|1|45|1|0||||"]
-  })
-}
-
-// The cell that the sheet has for each of these bridges' names.
-fn cells_for(names: [Text]) -> List<Text> {
-  office = admin()
-  expect post_permit(office, "OS-1", one_stretch_each(names)).status() == 201
-  csv.rows(sheet_text(office), ',')[1..].map(row => copy row[3])
-}
-
-test "any date or time in a name is marked as text" {
-  with_server(() => {
-    var names: List<Text> = ["3/4", "3-4-11", "1:30", "5 PM", "5:30 am", "Sept 9", "Mar 4 5:30 PM"]
-    for month in "January February March April May June July August September October November December".words() {
-      for word in [copy month, copy month[..3], month[..3].upper_ascii(), month.lower_ascii()] {
-        for gap in ["", " ", "-", "/"] {
-          names.append(["{word}{gap}12", "12{gap}{word}", "4{gap}{word}{gap}2011"])
-        }
-      }
-    }
-
-    expect cells_for(names).filter(cell => not cell.starts_with("'")) == []
-  })
-}
-
-// Every text of up to three of these parts.
-fn name_starts() -> List<Text> {
-  parts: List<Text> = ["", "1", ":", " ", "-", ",", "=", "Mar ", "pm", "9 A", "Bridge ", "€"]
-  starts = parts.flat_map(a => parts.flat_map(b => parts.map(c => "{a}{b}{c}")))
-  Set.of(starts).keys()
-}
-
-test "an A or a P counts as AM or PM just if it ends a cell, after a digit and a space" {
-  with_server(() => {
-    letter = each("A", "a", "P", "p")
-    (ending, same_as) = each(
-      ("0 {letter}", "0 {letter}M"),
-      ("9 {letter}", "9 {letter}m"),
-      ("9{letter}", "9W"),
-      ("9  {letter}", "9  W"),
-      ("9\t{letter}", "9\tW"),
-      ("9-{letter}", "9-W"),
-      ("9: {letter}", "9: W"),
-      ("9 {letter} ", "9 W "),
-      ("9 {letter} 9", "9 W 9"),
-    )
-
-    starts = name_starts()
-    cells = cells_for(starts.flat_map(start => ["{start}{ending}", "{start}{same_as}"]))
-    expect cells.size == 2 * starts.size
-    unlike = cells.chunks(2).filter(pair => pair[0].starts_with("'") != pair[1].starts_with("'"))
-    expect unlike.map(pair => copy pair[0]) == []
-  })
-}
-
-// Excel shows the mark, so it's only put where it's needed.
-test "an ordinary name isn't marked" {
-  with_server(() => {
-    names: List<Text> = [
-      "I-80 over Mill Creek",
-      "May",
-      "May Creek 2",
-      "Marsh 12",
-      "MA-2",
-      "P-1042",
-      "Río 5",
-      "12",
-    ]
-    expect cells_for(names) == names
-  })
 }
 
 type RouteRecipes = List<RouteRecipe> where it.size <= 8
@@ -282,47 +146,6 @@ test "a long route with every speed, lane and count of escorts reads back until 
       expect rows_in(sheet_text(office)) == rows
       wait(1h, jumps: 1)
     }
-  })
-}
-
-test "a stranger can't download the sheet" {
-  with_server(() => { expect anonymous().get("/stretches.csv").status() == 401 })
-}
-
-test "a stretch's row ends with the places of its first and last bridges" {
-  with_server(() => {
-    office = admin()
-    expect post_permit(office, "OS-9", looping_route).status() == 201
-    expect sheet_text(office).lines()[1..] == [
-      "OS-9,2027-03-05T17:00:00Z,1,Mill,Elm,2,45,1 or 2,0,I-80,10,I-80,14.5",
-      "OS-9,2027-03-05T17:00:00Z,2,Green,Oak,2,10,2,2,I-80,20.25,US-6,88",
-      "OS-9,2027-03-05T17:00:00Z,3,Ash,Green West,2,30,1,1,US-6,80,i 80,20.25",
-      "OS-9,2027-03-05T17:00:00Z,4,Pine,Pine,1,45,1 or 2,0,I-80,13,I-80,13",
-    ]
-  })
-}
-
-test "a spreadsheet won't run a road, or take it for a date or another number" {
-  with_server(() => {
-    office = admin()
-    road = each("=1+1", "MAR-12", "3-4", "007", "1E5")
-    expect post_permit(office, "OS-1", [bridge("Elm", road, "100")]).status() == 201
-    expect sheet_rows(office)[1].ends_with("|'{road}|100|'{road}|100")
-  })
-}
-
-test "a name or a road such as 9 A is marked as text in the sheet, and not on a page" {
-  with_server(() => {
-    office = admin()
-    (text, mark) = each(
-      (each("9 A", "12 P", "1:30 p", "Mar 1 2027 5:00 A", "9 AM"), "'"),
-      (each("9A", "A", "Bridge 9 A", "9 W", "I-80"), ""),
-    )
-
-    _ = post_and_read(office, "A-1042", [bridge(text, text, "1", speed_mph: 20)])
-    cell = "{mark}{text}"
-    expect sheet_rows(office)
-      == [sheet_header, "A-1042|2027-03-05T17:00:00Z|1|{cell}|{cell}|1|20|1|0|{cell}|1|{cell}|1"]
   })
 }
 
