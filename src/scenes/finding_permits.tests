@@ -4,6 +4,7 @@ import /src/main { with_server }
 import ./support/callers { admin }
 import ./support/reading { words_on }
 import ./support/requests { page_of, post_permit }
+import ./support/samples { mill }
 
 with scenarios
 
@@ -55,6 +56,15 @@ test "whatever looks like a permit's number finds that permit, and nothing else 
     for unclear in ["OS 1 A", "OS\u{ad}1\u{ad}A", "OS\u{2014}1-A"] {
       expect anonymous().get("/permits?number={unclear.percent_encode()}").status() == 404
     }
+  })
+}
+
+test "a number in the path wins over one in the query" {
+  with_server(() => {
+    office = admin()
+    for number in ["OS-1", "OS-3"] { expect post_permit(office, number, [mill]).status() == 201 }
+    page = anonymous().get("/permits/OS-1?number=OS-3")
+    expect page.status() == 200 and page.body == page_of("OS-1").body
   })
 }
 

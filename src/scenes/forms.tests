@@ -100,6 +100,17 @@ test "the whole route's form, and a listed road's, offer only the permit's roads
   })
 }
 
+test "a permit without roads has two empty boxes on its 400 page, and doesn't repeat the road" {
+  with_server(() => {
+    expect post_permit(admin(), "OS-4", [bridge()]).status() == 201
+    page = look_up("US-6", "abc", "OS-4")
+    expect page.status() == 400
+    expect form_on(page.body)
+      == Form { number: :hidden("OS-4"), road: :box(""), milepost: :box("") }
+    expect not page.contains("US-6") and not page.contains("Choose a road")
+  })
+}
+
 // The ways to send a road, each with the road that it asks for if that can be told.
 fn road_fields() -> List<(Text, Text?)> {
   var fields = List<(Text, Text?)>()

@@ -5,7 +5,7 @@ import /src/main { with_server }
 import ./support/callers { Caller, admin, new_key, new_session, start_as }
 import ./support/reading { status_on_page }
 import ./support/requests { page_of, post_permit, revoke }
-import ./support/samples { Number, bridge }
+import ./support/samples { Number, bridge, mill }
 
 with scenarios
 
@@ -92,6 +92,19 @@ test "the log names the key that posted a permit, but not for a repeat or a refu
     expect post_permit(key.client, "OS-667", [bridge(speed_mph: 0)]).status() == 400
     expect credits_in_log(since) == [credit]
     expect not since.was_logged(key.secret) and not since.was_logged(second_key.secret)
+  })
+}
+
+test "a post that reuses another's idempotency-key is refused, and isn't logged" {
+  with_server(() => {
+    key = new_key(admin())
+    script = key.client.with_header("idempotency-key", "k")
+    since = checkpoint()
+    expect post_permit(script, "OS-1", [mill]).status() == 201
+    refused = post_permit(script, "OS-2", [mill])
+    expect refused.status() == 409 and refused.text_at("error") == "key_reused"
+    expect status_on_page("OS-2") == "NOT FOUND"
+    expect credits_in_log(since) == ["permit OS-1 was posted by {key.name_in_log}"]
   })
 }
 

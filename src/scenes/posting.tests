@@ -2,15 +2,15 @@
 import csv
 import json
 import tasks
-import server/scenarios { anonymous, kill, start, stored_rows }
+import server/scenarios { Reply, anonymous, kill, start, stored_rows }
 import /src/main { with_server }
 import /src/model/names { NameRecipe, can_be_read, name_from }
 import /src/model/routes { PostedBridge }
 import /src/model/sheet { rows_in, rows_matching }
 import ./support/callers { admin }
-import ./support/reading { post_and_read, sheet_text, words_on }
-import ./support/requests { page_of, post_json, post_permit, revoke, usual_expiry }
-import ./support/samples { bridge, one_stretch_each }
+import ./support/reading { post_and_read, sheet_rows, sheet_text, words_on }
+import ./support/requests { look_up, page_of, post_json, post_permit, revoke, usual_expiry }
+import ./support/samples { bridge, mill, one_stretch_each }
 
 with scenarios
 
@@ -115,6 +115,25 @@ test "a bridge at each limit is accepted, and one just past it is refused" {
   })
 }
 
+fn expect_refusal(reply: Reply, message: Str) {
+  expect reply.status() == 400 and reply.text_at("message") == message
+}
+
+test "a post that's over a limit is told what the limit is" {
+  with_server(() => {
+    office = admin()
+    for (over, message) in [
+      (bridge("Mill", "I-80", "10", speed_mph: 300), "route[0].speed_mph: must be 1 to 200"),
+      (bridge("Mill", "I-80", "10", escorts: 300), "route[0].escorts: must be 0 to 100"),
+    ] {
+      expect_refusal(post_permit(office, "OS-1", [over]), message)
+    }
+
+    too_long = List.filled(5_001, mill)
+    expect_refusal(post_permit(office, "OS-1", too_long), "route: can have at most 5,000 bridges")
+  })
+}
+
 test "no condition is dropped, rounded or guessed" {
   with_server(() => {
     office = admin()
@@ -163,6 +182,22 @@ test "a name that can't be read is refused, and the reply says which it is" {
   })
 }
 
+test "a name or a road that can't be read is told why" {
+  with_server(() => {
+    office = admin()
+    for (name, road, message) in [
+      ("\u{200b}", "I-80", "name: can't be just spaces and invisible marks"),
+      ("Mill", " - ", "road: can't be just spaces, hyphens and invisible marks"),
+      ("A\u{0}", "I-80", "name: can't have a control character"),
+      ("Mill", "A\u{0}", "road: can't have a control character"),
+      ("A\u{202e}", "I-80", "name: can't have a mark that forces its direction"),
+      ("Mill", "A\u{202e}", "road: can't have a mark that forces its direction"),
+    ] {
+      expect_refusal(post_permit(office, "OS-1", [bridge(name, road, "10")]), "route[0].{message}")
+    }
+  })
+}
+
 test "a name that can be read is shown as it was posted, in any script" {
   with_server(() => {
     office = admin()
@@ -192,8 +227,6 @@ test "any route is saved as posted if all its names can be read, and else not at
     }
   })
 }
-
-const mill = bridge("Mill", "I-80", "10", lanes: [1, 2])
 
 const with_null_place =
   `{"road":null,"milepost":null,"name":"Elm","speed_mph":45,"lanes":[1],"escorts":0}`
@@ -251,5 +284,37 @@ test "once any bridge has a road or a milepost, the first that's missing is name
 
     expect stored_rows("permits").is_empty()
     expect post_json(office, "OS-1", "[{with_null_place}]").status() == 201
+  })
+}
+
+test "a missing milepost is reported after any bad field, and before a number that's taken" {
+  with_server(() => {
+    office = admin()
+    expect post_permit(office, "OS-1", [mill]).status() == 201
+    no_milepost = bridge("Mill", "I-80")
+    expect_refusal(
+      post_permit(office, "OS-1", [no_milepost]),
+      "route[0].milepost: is needed, unless no bridge has a road or a milepost",
+    )
+
+    refused = post_permit(office, "OS-2", [no_milepost, bridge("Mill", "I-80", "10", speed_mph: 0)])
+    expect refused.status() == 400 and refused.text_at("field") == "route[1].speed_mph"
+  })
+}
+
+test "a posted milepost may have an exponent, and an expiry a fraction of a second" {
+  with_server(() => {
+    office = admin()
+    route = [bridge("Mill", "I-80", "1.45e1")]
+    expect post_permit(office, "OS-3", route, "2040-01-01T00:00:59.5-06:00").status() == 201
+    words = words_on(page_of("OS-3"))
+    expect words.contains("until 2040-01-01 06:00 UTC.")
+    expect words.contains("Mill (I-80, milepost 14.5)")
+    expect sheet_rows(office)[1..]
+      == ["OS-3|2040-01-01T06:00:59.5Z|1|Mill|Mill|1|45|1|0|I-80|14.5|I-80|14.5"]
+
+    // A typed one may not.
+    refused = look_up("I-80", "1.45e1", "OS-3")
+    expect refused.status() == 400 and refused.contains("Type the milepost in digits")
   })
 }

@@ -3,8 +3,9 @@ import tasks
 import server/scenarios { anonymous, wait }
 import /src/main { with_server }
 import ./support/callers { admin }
-import ./support/reading { words_on }
+import ./support/reading { status_on_page, words_on }
 import ./support/requests { page_of, post_permit, revoke }
+import ./support/samples { mill }
 
 with scenarios
 
@@ -15,6 +16,15 @@ test "only the office can revoke, and only a permit that it has posted" {
     expect post_permit(office, "OS-1").status() == 201
     expect revoke(anonymous(), "OS-1").status() == 401
     expect words_on(page_of("OS-1")).starts_with("IN FORCE")
+  })
+}
+
+test "a revocation needs the number as it's printed, though a page doesn't" {
+  with_server(() => {
+    office = admin()
+    expect post_permit(office, "OS-1", [mill]).status() == 201
+    expect revoke(office, "os-1").status() == 404
+    expect status_on_page("os-1") == "IN FORCE"
   })
 }
 

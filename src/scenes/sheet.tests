@@ -4,7 +4,7 @@ import /src/main { with_server }
 import ./support/callers { admin, new_key }
 import ./support/reading { sheet_header, sheet_rows, sheet_text, words_on }
 import ./support/requests { page_of, post_permit, revoke }
-import ./support/samples { bridge, looping_route }
+import ./support/samples { bridge, looping_route, mill }
 
 with scenarios
 
@@ -44,6 +44,18 @@ test "the sheet has the stretches of every active permit, and of no other" {
       "OS-3|2027-03-05T17:00:00Z|3|Rail Yard|Rail Yard|1|45|1 or 2|0||||",
       "OS-4|2027-03-05T17:00:00Z|1|Oak Run|Oak Run|1|20|3|1||||",
     ]
+  })
+}
+
+test "the sheet orders permits by their numbers as text, whatever marks those get" {
+  with_server(() => {
+    office = admin()
+    for number in ["9", "10", "007", "-1", "1E5"] {
+      expect post_permit(office, number, [mill]).status() == 201
+    }
+
+    expect sheet_rows(office)[1..].map(row => copy row.cut('|').0)
+      == ["'-1", "'007", "10", "'1E5", "9"]
   })
 }
 

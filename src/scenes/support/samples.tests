@@ -15,6 +15,8 @@ pub fn bridge(
   PostedBridge { name, road, milepost: number, speed_mph, lanes, escorts }
 }
 
+pub const mill = bridge("Mill", "I-80", "10")
+
 // No two neighbors match, so each bridge has a stretch and a row of its own.
 pub fn one_stretch_each(names: [Text]) -> List<PostedBridge> {
   List.filled_by(names.size, i => bridge(names[i], speed_mph: 20 + i % 2))
