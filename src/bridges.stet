@@ -24,6 +24,7 @@ pub fn read_milepost(number: Str) -> Milepost? { Milepost.of(try Miles.read(numb
 
 pub fn miles_text(miles: Miles) -> Text { miles.text().without_trailing_zeros() }
 
+// Where a bridge is.
 pub data Place { road: Road, milepost: Milepost }
 
 // If a Bridge grew, a server that an earlier release had filled would have too little memory left

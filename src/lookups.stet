@@ -1,4 +1,5 @@
-// Finds the bridges at or around the spot where an officer stands.
+// A lookup is the road and the milepost where an officer stands. This finds the bridges at or
+// around it.
 must only panic explicitly
 
 part lookups_spec
@@ -53,14 +54,14 @@ pub fn spelling_of(route: [Bridge], road: RoadKey) -> Road? {
   first.place?.road
 }
 
-pub data Spot { road: RoadKey, milepost: Milepost }
+pub data Lookup { road: RoadKey, milepost: Milepost }
 
-pub type Asked = whole_route | spot(Spot) | unreadable(RoadKey?)
+pub type Asked = whole_route | lookup(Lookup) | unreadable(RoadKey?)
 
 pub fn Asked.road(self) -> RoadKey? {
   match self {
     :whole_route => none
-    :spot(spot) => spot.road
+    :lookup(lookup) => lookup.road
     :unreadable(road) => road
   }
 }
@@ -75,7 +76,7 @@ pub fn read_typed(road: Str, milepost: Str) -> Asked {
   // `read_milepost` would also take a sign or an exponent.
   is_plain = number.bytes.all(c => c.is_digit() or c == '.')
   if is_plain and bridges.read_milepost(number) is some(read) {
-    :spot(Spot { road: road_key(road), milepost: read })
+    :lookup(Lookup { road: road_key(road), milepost: read })
   } else {
     :unreadable(road_key(road))
   }
@@ -87,12 +88,16 @@ pub type Answer = at(Size) | between(Size)
 
 pub type Finding = answers(List<Answer>) | nearest(List<Size>, Miles) | unlisted_road
 
-pub fn find(route: [Bridge], spot: Spot) -> Finding {
-  claim is_right_finding(result, route.map(bridge => milepost_on(spot.road, bridge)), spot.milepost)
+pub fn find(route: [Bridge], lookup: Lookup) -> Finding {
+  claim is_right_finding(
+    result,
+    route.map(bridge => milepost_on(lookup.road, bridge)),
+    lookup.milepost,
+  )
 
-  mileposts = route.map(bridge => milepost_on(spot.road, bridge))
-  answers = answers_at(spot.milepost, mileposts)
-  if answers.is_empty() { nearest_to(spot.milepost, mileposts) } else { :answers(answers) }
+  mileposts = route.map(bridge => milepost_on(lookup.road, bridge))
+  answers = answers_at(lookup.milepost, mileposts)
+  if answers.is_empty() { nearest_to(lookup.milepost, mileposts) } else { :answers(answers) }
 }
 
 fn milepost_on(road: RoadKey, bridge: Bridge) -> Milepost? {

@@ -12,25 +12,25 @@ fn route_through(places: [(Road, Milepost)]) -> List<Bridge> {
   })
 }
 
-fn spot(road: Str, milepost: Milepost) -> Spot { Spot { road: road_key(road), milepost } }
+fn lookup(road: Str, milepost: Milepost) -> Lookup { Lookup { road: road_key(road), milepost } }
 
 test "mileposts may rise, fall or repeat, and each pass is an answer" {
   route = route_through([("A", 1), ("A", 3), ("A", 2), ("A", 2), ("A", 1), ("A", 3)])
-  expect find(route, spot("A", 2)) == :answers([:between(0), :at(2), :at(3), :between(4)])
-  expect find(route, spot("A", 3)) == :answers([:at(1), :at(5)])
-  expect find(route, spot("A", 2.999)) == :answers([:between(0), :between(1), :between(4)])
+  expect find(route, lookup("A", 2)) == :answers([:between(0), :at(2), :at(3), :between(4)])
+  expect find(route, lookup("A", 3)) == :answers([:at(1), :at(5)])
+  expect find(route, lookup("A", 2.999)) == :answers([:between(0), :between(1), :between(4)])
 }
 
-test "a spot isn't between two bridges if the route leaves the road between them" {
+test "a lookup isn't between two bridges if the route leaves the road between them" {
   route = route_through([("A", 1), ("B", 2), ("A", 3)])
-  expect find(route, spot("A", 2)) == :nearest([0, 2], 1)
-  expect find(route, spot("A", 2.001)) == :nearest([2], 0.999)
-  expect find(route, spot("B", 1)) == :nearest([1], 1)
-  expect find(route, spot("C", 2)) == :unlisted_road
+  expect find(route, lookup("A", 2)) == :nearest([0, 2], 1)
+  expect find(route, lookup("A", 2.001)) == :nearest([2], 0.999)
+  expect find(route, lookup("B", 1)) == :nearest([1], 1)
+  expect find(route, lookup("C", 2)) == :unlisted_road
 }
 
-expect find([], spot("A", 0)) == :unlisted_road
-expect find(route_through([("A", 0)]), spot("A", 9999.999)) == :nearest([0], 9999.999)
+expect find([], lookup("A", 0)) == :unlisted_road
+expect find(route_through([("A", 0)]), lookup("A", 9999.999)) == :nearest([0], 9999.999)
 
 test "each road is listed once, as it's first spelled" {
   route = route_through([("us 6", 1), ("I-80", 1), ("US-6", 1), ("I-8", 1), ("i80", 1)])
@@ -100,11 +100,11 @@ test "roads with different numbers are never one, and respelling a gap never mak
 
 test "a typed milepost is plain digits, and spaces around it are ignored" {
   typed = each("12.5", " 12.5\t", "\u{a0}12.5\u{200b}", "0012.500", "12.5000")
-  expect read_typed("i80", typed) == :spot(spot("I-80", 12.5))
+  expect read_typed("i80", typed) == :lookup(lookup("I-80", 12.5))
 }
 
-expect read_typed("A", each("0", "0.", ".0")) == :spot(spot("A", 0))
-expect read_typed("A", "9999.999") == :spot(spot("A", 9999.999))
+expect read_typed("A", each("0", "0.", ".0")) == :lookup(lookup("A", 0))
+expect read_typed("A", "9999.999") == :lookup(lookup("A", 9999.999))
 expect read_typed(each("", " ", "\u{a0}"), each("", " ")) == :whole_route
 expect read_typed(each("", " "), "12") == :unreadable(none)
 
@@ -138,6 +138,6 @@ test "every milepost is shown exactly, and reads back as itself if it's typed" {
   for thousandths in 0..10_000_000 {
     shown = bridges.miles_text(Miles.units(thousandths))
     expect shown == in_miles(thousandths)
-    expect read_typed("A", shown) is :spot(read) and read.milepost.units == thousandths
+    expect read_typed("A", shown) is :lookup(read) and read.milepost.units == thousandths
   }
 }

@@ -73,6 +73,6 @@ spec fn is_on(road: RoadKey, bridge: Bridge) -> Bool {
 }
 
 // A page can't name a road and then say that it has no bridges, or give bridges and name no road.
-pub proof fn road_is_named_just_if_found(route: [Bridge], spot: Spot) {
-  claim (spelling_of(route, spot.road) is none) == (find(route, spot) is :unlisted_road)
+pub proof fn road_is_named_just_if_found(route: [Bridge], lookup: Lookup) {
+  claim (spelling_of(route, lookup.road) is none) == (find(route, lookup) is :unlisted_road)
 }

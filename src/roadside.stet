@@ -9,7 +9,7 @@ import server/http { Anyone, Request, Response }
 import server/page
 import server/verbs { Verbs }
 import ./bridges { Bridge, Lanes, Miles, Road }
-import ./lookups { Answer, Asked, Finding, Spot }
+import ./lookups { Answer, Asked, Finding, Lookup }
 import ./permits { Permit }
 import ./state { database }
 import ./stretches { Conditions, Crossing, Stretch }
@@ -19,26 +19,27 @@ const style: Html = embed "style.html"
 pub fn add_routes(edit router: http.Router<Text>) {
   claim before http.Router.adds(_, route, _) { not route.writes }
 
-  router.read("GET /", (_: Anyone) => page.html(200, lookup_page()))
-  router.read("GET /permits", look_up)
+  router.read("GET /", (_: Anyone) => page.html(200, front_page()))
+  router.read("GET /permits", show_typed_number)
   router.read("GET /permits/:number", show)
 }
 
-data Lookup is http.Query { number: Text }
+data TypedNumber is http.Query { number: Text }
 data TypedRoad is http.Query { road: Text = "" }
 data TypedMilepost is http.Query { milepost: Text = "" }
 
-fn look_up(
+fn show_typed_number(
   caller: Anyone,
   request: Request,
-  lookup: Lookup,
+  typed: TypedNumber,
   road: http.Later<TypedRoad>,
   milepost: http.Later<TypedMilepost>,
 ) -> Response {
-  show(caller, request, lookup.number, road, milepost)
+  show(caller, request, typed.number, road, milepost)
 }
 
-// The spot is read here, so that even one that isn't text can't hide the permit's status.
+// The road and the milepost are read here, so that even one that isn't text can't hide the permit's
+// status.
 fn show(
   _: Anyone,
   request: Request,
@@ -47,7 +48,7 @@ fn show(
   milepost: http.Later<TypedMilepost>,
 ) -> Response {
   as_printed = permits.as_printed(number)
-  asked = read_spot(road, milepost)
+  asked = read_asked(road, milepost)
   now = Clock.now()
   response = database.read(request, state => match state.permits.get(as_printed) {
     some(permit) => {
@@ -62,7 +63,7 @@ fn show(
 }
 
 // The fields are read one at a time, so that the form keeps the road whatever the milepost is.
-fn read_spot(road: http.Later<TypedRoad>, milepost: http.Later<TypedMilepost>) -> Asked {
+fn read_asked(road: http.Later<TypedRoad>, milepost: http.Later<TypedMilepost>) -> Asked {
   typed_road = road.read() catch error.Error { status: 400, .. } { return :unreadable(none) }
   typed_milepost = milepost.read() catch error.Error { status: 400, .. } {
     return :unreadable(lookups.road_key(typed_road.road))
@@ -104,16 +105,16 @@ fn main_for(number: Str, route: [Bridge], merged: [Stretch], asked: Asked) -> Ht
 
   roads = lookups.roads_of(route)
   has_roads = not roads.is_empty()
-  form = spot_form(number, roads, asked)
+  form = lookup_form(number, roads, asked)
   link = whole_route_link(number)
   match asked {
     :whole_route if has_roads => "{form}{stretch_sections(merged)}"
     :whole_route => stretch_sections(merged)
-    :spot(spot) if has_roads => {
-      found = finding_sections(merged, lookups.find(route, spot))
-      "{looked_up_line(route, spot)}{found}{form}{link}"
+    :lookup(lookup) if has_roads => {
+      found = finding_sections(merged, lookups.find(route, lookup))
+      "{looked_up_line(route, lookup)}{found}{form}{link}"
     }
-    :spot(spot) => "{looked_up_line(route, spot)}{no_mileposts}{stretch_sections(merged)}"
+    :lookup(lookup) => "{looked_up_line(route, lookup)}{no_mileposts}{stretch_sections(merged)}"
     :unreadable(_) if has_roads => "{what_to_type}{form}{link}"
     :unreadable(_) => "{no_mileposts}{what_to_type}{form}{link}"
   }
@@ -164,7 +165,7 @@ fn ended_page(status: Str, number: Str, ending: Str, now: Moment) -> Html {
   document("{status}: permit {number}", body)
 }
 
-fn lookup_form(more_fields: Html) -> Html {
+fn number_form(more_fields: Html) -> Html {
   """
     <form action="/permits"><label for="number">Permit number</label>
     <input id="number" name="number" required autocapitalize="characters" autocomplete="off" spellcheck="false">
@@ -172,8 +173,8 @@ fn lookup_form(more_fields: Html) -> Html {
     """
 }
 
-fn lookup_page() -> Html {
-  spot_fields: Html = """
+fn front_page() -> Html {
+  lookup_fields: Html = """
     <label for="road">Road (optional)</label>{road_box}
     <label for="milepost">Milepost (optional)</label>{empty_milepost_box}
 
@@ -181,7 +182,7 @@ fn lookup_page() -> Html {
 
   document(
     "Permit conditions",
-    "<header><h1>Permit conditions</h1></header><main>{lookup_form(spot_fields)}</main>",
+    "<header><h1>Permit conditions</h1></header><main>{number_form(lookup_fields)}</main>",
   )
 }
 
@@ -191,7 +192,7 @@ fn missing_page() -> Html {
     "NOT FOUND",
     """
       <header><h1>NOT FOUND</h1><p>The permitting office has posted no permit with that number.</p></header>
-      <main>{lookup_form("")}</main>
+      <main>{number_form("")}</main>
       """,
   )
 }

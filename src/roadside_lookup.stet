@@ -1,5 +1,5 @@
-// What a page says about the spot where an officer stands. A permit lists only bridges, so none of
-// this may say that a load is on or off its route.
+// What a page says about a lookup. A permit lists only bridges, so none of this may say that a load
+// is on or off its route.
 part of roadside
 
 const no_mileposts: Html = "<p>This permit has no mileposts.</p>"
@@ -9,14 +9,14 @@ const what_to_type: Html = """
   """
 
 // The road's name comes only from the permit, or a made-up link could put any words on the page.
-fn looked_up_line(route: [Bridge], spot: Spot) -> Html {
-  claim result.text() == looked_up_text(route, spot)
+fn looked_up_line(route: [Bridge], lookup: Lookup) -> Html {
+  claim result.text() == looked_up_text(route, lookup)
 
-  road = lookups.spelling_of(route, spot.road) else "the road that was typed"
-  "<p>Looked up: {road}, milepost {bridges.miles_text(spot.milepost)}</p>"
+  road = lookups.spelling_of(route, lookup.road) else "the road that was typed"
+  "<p>Looked up: {road}, milepost {bridges.miles_text(lookup.milepost)}</p>"
 }
 
-fn spot_form(number: Str, roads: [Road], asked: Asked) -> Html {
+fn lookup_form(number: Str, roads: [Road], asked: Asked) -> Html {
   claim result.text().ends_with(form_ending(asked))
 
   road_field = if roads.is_empty() { road_box } else { road_list(roads, asked) }
@@ -52,8 +52,8 @@ const empty_milepost_box: Html =
 fn milepost_box(asked: Asked) -> Html {
   claim result.text() == milepost_box_text(asked)
 
-  :spot(spot) = asked else return empty_milepost_box
-  milepost = bridges.miles_text(spot.milepost)
+  :lookup(lookup) = asked else return empty_milepost_box
+  milepost = bridges.miles_text(lookup.milepost)
   """
     <input id="milepost" name="milepost" inputmode="decimal" autocomplete="off" value="{milepost}">
     """

@@ -45,28 +45,28 @@ spec fn in_force_footer(now: Moment) -> [u8] {
 // The link, the instructions and the form up to its milepost box are only tested.
 spec fn main_text(number: Str, route: [Bridge], merged: [Stretch], asked: Asked) -> [u8] {
   has_roads = route.any(bridge => bridge.place is not none)
-  form = spot_form(number, lookups.roads_of(route), asked).text()
+  form = lookup_form(number, lookups.roads_of(route), asked).text()
   link = whole_route_link(number).text()
   note: [u8] = if has_roads { "" } else { "<p>This permit has no mileposts.</p>" }
   match asked {
     :whole_route => (if has_roads { form } else { "" }) + stretches_text(merged)
-    :spot(spot) if has_roads => {
-      found = finding_text(lookups.find(route, spot), stretches.crossings(merged), merged.size)
-      looked_up_text(route, spot) + found + form + link
+    :lookup(lookup) if has_roads => {
+      found = finding_text(lookups.find(route, lookup), stretches.crossings(merged), merged.size)
+      looked_up_text(route, lookup) + found + form + link
     }
-    :spot(spot) => looked_up_text(route, spot) + note + stretches_text(merged)
+    :lookup(lookup) => looked_up_text(route, lookup) + note + stretches_text(merged)
     :unreadable(_) => note + what_to_type.text() + form + link
   }
 }
 
-spec fn looked_up_text(route: [Bridge], spot: Spot) -> [u8] {
+spec fn looked_up_text(route: [Bridge], lookup: Lookup) -> [u8] {
   opaque
-  road: [u8] = match lookups.spelling_of(route, spot.road) {
+  road: [u8] = match lookups.spelling_of(route, lookup.road) {
     some(spelling) => spelling
     none => "the road that was typed"
   }
 
-  milepost = bridges.miles_text(spot.milepost)
+  milepost = bridges.miles_text(lookup.milepost)
   "<p>Looked up: " + road.html_escaped() + ", milepost " + milepost.html_escaped() + "</p>"
 }
 
@@ -76,8 +76,8 @@ spec fn form_ending(asked: Asked) -> [u8] {
 
 spec fn milepost_box_text(asked: Asked) -> [u8] {
   start = `<input id="milepost" name="milepost" inputmode="decimal" autocomplete="off"`
-  :spot(spot) = asked else return start + ">"
-  start + " value=\"" + bridges.miles_text(spot.milepost).html_escaped() + "\">"
+  :lookup(lookup) = asked else return start + ">"
+  start + " value=\"" + bridges.miles_text(lookup.milepost).html_escaped() + "\">"
 }
 
 spec fn stretches_text(merged: [Stretch]) -> [u8] {
@@ -93,8 +93,8 @@ spec fn first_sections(merged: [Stretch], count: Int) -> [u8] {
 spec fn section_text(stretch: Stretch, position: Int, total: Int) -> [u8] {
   opaque
   Stretch { conditions, bridges } = stretch
-  place = "Stretch " + signed_decimal(position) + " of " + signed_decimal(total)
-  heading = "<h2>" + place + ": " + extent_text(bridges).html_escaped() + "</h2>"
+  numbering = "Stretch " + signed_decimal(position) + " of " + signed_decimal(total)
+  heading = "<h2>" + numbering + ": " + extent_text(bridges).html_escaped() + "</h2>"
   rules = conditions_text(conditions.speed_mph, conditions.lanes, conditions.escorts)
   "<section>" + heading + "<dl>\n" + rules + "</dl>" + bridge_list_text(bridges) + "</section>"
 }

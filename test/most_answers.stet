@@ -1,4 +1,4 @@
-// Looks up the places that have the most answers and the longest pages, in the built server.
+// Makes the lookups that have the most answers and the longest pages, in the built server.
 import exec
 import json
 import web

@@ -19,7 +19,7 @@ test "the front page's form has an optional road and milepost" {
   })
 }
 
-test "a permit's form offers its roads, and keeps the place that was asked for" {
+test "a permit's form offers its roads, and keeps what was looked up" {
   with_server(() => {
     expect post_permit(admin(), "OS-9", looping_route).status() == 201
     for (page, form) in [

@@ -178,7 +178,7 @@ const unreadable_queries = unreadable_mileposts + unreadable_roads
 
 const instructions = "Give both a road and a milepost. Type the milepost in digits, from 0 to 9999.999 with at most three decimals, as in 14.5."
 
-test "a place that can't be read gets a page that says what to type" {
+test "a lookup that can't be read gets a page that says what to type" {
   with_server(() => {
     expect post_permit(admin(), "OS-9", looping_route).status() == 201
     for query in unreadable_queries {
@@ -196,7 +196,7 @@ test "a place that can't be read gets a page that says what to type" {
   })
 }
 
-test "a revoked, expired or unknown permit's page is the same whatever place is asked" {
+test "a revoked, expired or unknown permit's page is the same whatever is looked up" {
   with_server(() => {
     office = admin()
     expect post_permit(office, "OS-8", looping_route, "2027-02-01T00:00:00Z").status() == 201
