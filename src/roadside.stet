@@ -50,12 +50,13 @@ fn show(
   as_printed = permits.as_printed(number)
   asked = read_asked(road, milepost)
   now = Clock.now()
-  response = database.read(request, state => match state.permits.get(as_printed) {
-    some(permit) => {
-      is_refused = asked is :unreadable(_) and permit.standing(now) is :in_force(_)
-      page.html(if is_refused { 400 } else { 200 }, permit_page(as_printed, permit, asked, now))
+  response = database.read(request, state => {
+    shown = match state.permits.get(as_printed) {
+      some(permit) => permit_page(as_printed, permit, asked, now)
+      none => missing_page()
     }
-    none => page.html(404, missing_page())
+
+    page.html(shown.http_status, shown.html)
   })
 
   // A stored copy could show a permit as in force after it has ended.
@@ -72,18 +73,20 @@ fn read_asked(road: http.Later<TypedRoad>, milepost: http.Later<TypedMilepost>) 
   lookups.read_typed(typed_road.road, typed_milepost.milepost)
 }
 
-fn permit_page(number: Str, permit: Permit, asked: Asked, now: Moment) -> Html {
+data Page { http_status: u16, html: Html }
+
+fn permit_page(number: Str, permit: Permit, asked: Asked, now: Moment) -> Page {
   claim if permit.revoked_at is not none {
-    opens_with(result, "REVOKED", "not-in-force", number)
+    opens_with(result.html, "REVOKED", "not-in-force", number)
   } else if now >= permit.expires_at {
-    opens_with(result, "EXPIRED", "not-in-force", number)
+    opens_with(result.html, "EXPIRED", "not-in-force", number)
   } else {
-    opens_with(result, "IN FORCE", "in-force", number)
+    opens_with(result.html, "IN FORCE", "in-force", number)
   }
 
   claim if permit.standing(now) is :in_force(merged) {
     is_in_force_page(
-      result,
+      result.html,
       number,
       in_utc(permit.expires_at),
       main_for(number, permit.route, merged, asked).text(),
@@ -91,10 +94,15 @@ fn permit_page(number: Str, permit: Permit, asked: Asked, now: Moment) -> Html {
     )
   }
 
+  claim result.http_status
+    == if permit.standing(now) is :in_force(_) and asked is :unreadable(_) { 400 } else { 200 }
+
   expiry = in_utc(permit.expires_at)
   match permit.standing(now) {
-    :in_force(merged) =>
-      in_force_page(number, expiry, main_for(number, permit.route, merged, asked), now)
+    :in_force(merged) => Page {
+      http_status: if asked is :unreadable(_) { 400 } else { 200 },
+      html: in_force_page(number, expiry, main_for(number, permit.route, merged, asked), now),
+    }
     :revoked(moment) => ended_page("REVOKED", number, "was revoked at {in_utc(moment)}", now)
     :expired => ended_page("EXPIRED", number, "expired at {expiry}", now)
   }
@@ -152,8 +160,8 @@ fn in_force_page(number: Str, expiry: Str, main: Html, now: Moment) -> Html {
   document("IN FORCE: permit {number}", body)
 }
 
-fn ended_page(status: Str, number: Str, ending: Str, now: Moment) -> Html {
-  claim opens_with(result, status, "not-in-force", number)
+fn ended_page(status: Str, number: Str, ending: Str, now: Moment) -> Page {
+  claim opens_with(result.html, status, "not-in-force", number)
 
   body: Html = """
     <header class="not-in-force"><h1>{status}</h1><p>Permit {number} {ending}.</p></header>
@@ -162,7 +170,7 @@ fn ended_page(status: Str, number: Str, ending: Str, now: Moment) -> Html {
     """
 
   prove banner(status, "not-in-force").is_prefix_of(body.text())
-  document("{status}: permit {number}", body)
+  Page { http_status: 200, html: document("{status}: permit {number}", body) }
 }
 
 fn number_form(more_fields: Html) -> Html {
@@ -187,14 +195,16 @@ fn front_page() -> Html {
 }
 
 // This doesn't repeat the number, or a made-up link could put any words on the office's page.
-fn missing_page() -> Html {
-  document(
+fn missing_page() -> Page {
+  html = document(
     "NOT FOUND",
     """
       <header><h1>NOT FOUND</h1><p>The permitting office has posted no permit with that number.</p></header>
       <main>{number_form("")}</main>
       """,
   )
+
+  Page { http_status: 404, html }
 }
 
 fn stretch_section(stretch: Stretch, position: Int, total: Int) -> Html {

@@ -21,8 +21,8 @@ spec fn up_to_body(title: [u8]) -> [u8] {
 pub proof fn ended_page_ignores_route(number: Str, permit: Permit, asked: Asked, now: Moment) {
   require permit.revoked_at is not none or now >= permit.expires_at
 
-  claim permit_page(number, permit, asked, now).text()
-    == permit_page(number, Permit { ..permit, route: [] }, :whole_route, now).text()
+  claim permit_page(number, permit, asked, now).html.text()
+    == permit_page(number, Permit { ..permit, route: [] }, :whole_route, now).html.text()
 }
 
 // The whole page, so that nothing else on it could be taken for a condition.
