@@ -6,6 +6,7 @@ part lookups_spec
 
 import unicode
 import ./bridges { Bridge, Milepost, Miles, Road }
+import ./characters
 
 // Two roads are the same just if their keys are. A key isn't Text, so that a page can't show one
 // that was typed.
@@ -15,7 +16,7 @@ pub type RoadKey { letters: Text }
 pub fn road_key(road: Str) -> RoadKey {
   var letters = "", follows_digit = false, follows_gap = false
   for c in road.chars {
-    if c.is_space() or bridges.is_hyphen(c) {
+    if c.is_space() or characters.is_hyphen(c) {
       follows_gap = true
     } else if not unicode.is_default_ignorable(c) {
       if follows_digit and follows_gap and c.is_digit() { letters.push('-') }
@@ -67,8 +68,8 @@ pub fn Asked.road(self) -> RoadKey? {
 }
 
 pub fn read_typed(road: Str, milepost: Str) -> Asked {
-  has_road = not road.chars.all(c => bridges.is_blank(c))
-  number = unicode.trim_where(milepost, c => bridges.is_blank(c))
+  has_road = not road.chars.all(c => characters.is_blank(c))
+  number = unicode.trim_where(milepost, c => characters.is_blank(c))
   if not has_road {
     return if number.is_empty() { :whole_route } else { :unreadable(none) }
   }

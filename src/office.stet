@@ -7,8 +7,8 @@ import server/saved_state { Tx }
 import server/sheets
 import server/verbs { Verbs }
 import ./accounts
-import ./bridges { PostedRoute }
 import ./permits { PermitNumber }
+import ./posted { PostedPermit }
 import ./sheet { Sheet }
 import ./state { Revocation, State, database }
 
@@ -30,15 +30,14 @@ pub fn add_routes(edit router: http.Router<Text>) {
   })
 }
 
-data NewPermit is Json { number: PermitNumber, expires_at: Moment, route: PostedRoute }
-data Posted is Json { number: Text, page: Text }
+data Receipt is Json { number: Text, page: Text }
 
-fn post(caller: SignedIn<Text>, request: Request, new: NewPermit) -> Response {
+fn post(caller: SignedIn<Text>, request: Request, new: PostedPermit) -> Response {
   claim before State.post(_, number, route, expires_at) {
     number == new.number and identical(route, new.route) and expires_at == new.expires_at
   }
 
-  if bridges.missing_field(new.route) is some(field) {
+  if posted.missing_field(new.route) is some(field) {
     refusal = error.bad_request("is needed, unless no bridge has a road or a milepost")
     fail error.with_field(refusal, "route{field}")
   }
@@ -50,7 +49,7 @@ fn post(caller: SignedIn<Text>, request: Request, new: NewPermit) -> Response {
 
     state.post(new.number, new.route, new.expires_at)
     tx.log_after_commit("permit {new.number} was posted by {caller.id}")
-    Created(Posted { number: new.number, page: "/permits/{new.number}" }).respond()
+    Created(Receipt { number: new.number, page: "/permits/{new.number}" }).respond()
   })
 }
 

@@ -1,6 +1,7 @@
 // An issued permit, and whether it's in force.
 import unicode
 import ./bridges { Route }
+import ./characters
 import ./stretches { Stretch }
 
 const number_characters = ascii_set_where(c => c is 'A'..='Z' | '0'..='9' | '-')
@@ -14,8 +15,8 @@ pub type PermitNumber = Text
 // hyphens and invisible marks.
 pub fn as_printed(typed: Str) -> Text {
   var number = ""
-  for c in unicode.trim_where(typed, c => bridges.is_blank(c)).chars {
-    number.push_char(if bridges.is_hyphen(c) { '-' } else { c })
+  for c in unicode.trim_where(typed, c => characters.is_blank(c)).chars {
+    number.push_char(if characters.is_hyphen(c) { '-' } else { c })
   }
 
   number.upper_ascii()

@@ -3,8 +3,8 @@
 import error
 import server/saved_state { Tx }
 import server/store
-import ./bridges { NewRoute }
 import ./permits { Permit, PermitNumber }
+import ./posted { CheckedRoute }
 
 // Other modules can only change a permit by `post` and `revoke`.
 pub type State { pub readonly permits: store.Table<Text, Permit> = store.Table() }  // by number
@@ -40,12 +40,12 @@ pub State is saved_state.Stored {
   }
 }
 
-pub fn State.post(edit self, number: PermitNumber, route: NewRoute, expires_at: Moment) {
+pub fn State.post(edit self, number: PermitNumber, route: CheckedRoute, expires_at: Moment) {
   claim fails == ((old @permits).row(number) is not none)
   claim if fails { identical(self, old self) }
   claim if succeeds {
     @permits.row(number) is some(saved)
-      and identical(saved, Permit { route: bridges.to_route(route), expires_at, revoked_at: none })
+      and identical(saved, Permit { route: posted.to_route(route), expires_at, revoked_at: none })
   }
 
   claim every other: Text {
@@ -56,7 +56,7 @@ pub fn State.post(edit self, number: PermitNumber, route: NewRoute, expires_at: 
     fail error.conflict("A permit already has this number.", code: "number_taken")
   }
 
-  @permits.insert(number, Permit { route: bridges.to_route(route), expires_at })
+  @permits.insert(number, Permit { route: posted.to_route(route), expires_at })
 }
 
 // `revoked_at` is when the permit was first revoked.

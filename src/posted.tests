@@ -5,7 +5,7 @@ import ./model/roads { bare_road }
 fn is_accepted(fields: Str) -> Bool {
   bridge = "\{{fields},\"speed_mph\":45,\"lanes\":[1],\"escorts\":0}"
   permit = "\{\"number\":\"OS-1\",\"expires_at\":\"2027-03-05T17:00:00Z\",\"route\":[{bridge}]}"
-  json.try_decode<NewPermit>(permit) is not none
+  json.try_decode<PostedPermit>(permit) is not none
 }
 
 test "every character, alone or inside a name, is accepted just if the name can be read" {
