@@ -3,8 +3,12 @@
 import json { Json }
 import unicode
 
-pub type Speed = u8 where 1 <= it <= 200
-pub type Escorts = u8 where 0 <= it <= 100
+pub const min_speed_mph = 1
+pub const max_speed_mph = 200
+pub const max_escorts = 100
+
+pub type Speed = u8 where min_speed_mph <= it <= max_speed_mph
+pub type Escorts = u8 where 0 <= it <= max_escorts
 
 // Lanes are counted from the right, in the direction of travel.
 pub type Lane = u8 where 1 <= it <= 32
@@ -37,5 +41,6 @@ pub data Bridge is Json {
   place: Box<Place>? = none,
 }
 
-// The bridges in the order that the load crosses them.
-pub type Route = List<Bridge> where it.size <= 5_000, "can have at most 5,000 bridges"
+// Saved or posted bridges, in the order that the load crosses them.
+pub type RouteOf<T> = List<T> where it.size <= 5_000, "can have at most 5,000 bridges"
+pub type Route = RouteOf<Bridge>

@@ -1,25 +1,27 @@
 // A permit as the office posts it, and how its route becomes a saved one. These types are apart
 // from the saved ones, so that older permits still open when the rules for new ones get stricter.
 import json { Json }
-import ./bridges { Bridge, BridgeName, Lanes, Miles, Place, Road, Route }
-import ./characters { forces_direction, is_blank, is_control, is_hyphen }
+import ./bridges { Bridge, BridgeName, Lanes, Miles, Place, Road, Route, RouteOf }
+import ./characters { forces_direction, has_control, is_blank, is_hyphen }
 import ./permits { PermitNumber }
 
 // A name that an officer can match to a bridge.
 pub type ReadableName = BridgeName
   where not it.chars.all(c => is_blank(c)), "can't be just spaces and invisible marks",
-    not it.chars.any(c => is_control(c)), "can't have a control character",
-    not it.chars.any(c => forces_direction(c)), "can't have a mark that forces its direction"
+    not has_control(it), "can't have a control character",
+    not forces_direction(it), "can't have a mark that forces its direction"
 
+// This can't inherit its last two messages from a type that it shares with ReadableName. A parent's
+// rules are tested first, and a text that's also too long or blank has to be told that.
 pub type ReadableRoad = Road
   where not it.chars.all(c => is_blank(c) or is_hyphen(c)),
     "can't be just spaces, hyphens and invisible marks",
-    not it.chars.any(c => is_control(c)), "can't have a control character",
-    not it.chars.any(c => forces_direction(c)), "can't have a mark that forces its direction"
+    not has_control(it), "can't have a control character",
+    not forces_direction(it), "can't have a mark that forces its direction"
 
 // A u8 would refuse a speed of 300 with "must be 0 to 255".
-pub type PostedSpeed = Int where 1 <= it <= 200
-pub type PostedEscorts = Int where 0 <= it <= 100
+pub type PostedSpeed = Int where bridges.min_speed_mph <= it <= bridges.max_speed_mph
+pub type PostedEscorts = Int where 0 <= it <= bridges.max_escorts
 
 // A field of type Milepost would also take a number in quotes.
 pub type PostedMilepost = json.Number
@@ -35,7 +37,7 @@ pub data PostedBridge is Json {
   milepost: PostedMilepost?,
 }
 
-pub type PostedRoute = List<PostedBridge> where it.size <= 5_000, "can have at most 5,000 bridges"
+pub type PostedRoute = RouteOf<PostedBridge>
 
 pub data PostedPermit is Json { number: PermitNumber, expires_at: Moment, route: PostedRoute }
 
