@@ -210,9 +210,9 @@ fn missing_page() -> Page {
 fn stretch_section(stretch: Stretch, position: Int, total: Int) -> Html {
   claim result.text() == section_text(stretch, position, total)
 
-  var extent = label(stretch.bridges[0]), bridge_list: Html = ""
+  var extent = label(stretch.first_bridge()), bridge_list: Html = ""
   if stretch.bridges.size > 1 {
-    extent = "{stretch.first_bridge()} to {stretch.last_bridge()}"
+    extent = "{stretch.first_bridge().name} to {stretch.last_bridge().name}"
     var items: Html = ""
     for done, bridge in stretch.bridges {
       invariant items.text() == list_items(stretch.bridges[..done])

@@ -5,6 +5,7 @@ import csv
 import time
 import ./bridges { Bridge }
 import ./permits { Permit }
+import ./sheet_marks
 import ./state { State }
 import ./stretches { Stretch }
 
@@ -108,13 +109,24 @@ fn permit_lines(
 fn stretch_line(number: Str, expiry: Str, position: Int, stretch: Stretch) -> Text {
   claim is_line_for(result, row_for(number, expiry, position, stretch))
 
-  (first, last) = (stretch.bridges[0], stretch.bridges[stretch.bridges.size - 1])
-  cells = Column.all.map(column => match column {
+  cells = stretch_cells(number, expiry, position, stretch)
+  formats = Column.all.map(column => sheet_marks.format_for(cells[Int(column)], column.format))
+  var line = csv.Writer.for_people(',', formats)
+  line.write_row(cells)
+  line.take_text()
+}
+
+fn stretch_cells(number: Str, expiry: Str, position: Int, stretch: Stretch) -> List<Text> {
+  claim result == row_for(number, expiry, position, stretch)
+
+  first = stretch.first_bridge()
+  last = stretch.last_bridge()
+  Column.all.map(column => match column {
     :permit => copy number
     :expires_at => copy expiry
     :stretch => "{position}"
-    :first_bridge => copy stretch.first_bridge()
-    :last_bridge => copy stretch.last_bridge()
+    :first_bridge => copy first.name
+    :last_bridge => copy last.name
     :bridge_count => "{stretch.bridges.size}"
     :speed_mph => "{stretch.conditions.speed_mph}"
     :lanes => stretch.conditions.lane_list()
@@ -124,43 +136,10 @@ fn stretch_line(number: Str, expiry: Str, position: Int, stretch: Stretch) -> Te
     :last_road => road_cell(last)
     :last_milepost => milepost_cell(last)
   })
-
-  // :words doesn't mark a date like MAR-12, and :codes for a whole column would mark I-80 too.
-  formats = Column.all.map(column => {
-    may_be_date = column.format is :words and looks_like_date(cells[Int(column)])
-    if may_be_date { csv.ColumnFormat.codes } else { column.format }
-  })
-
-  var line = csv.Writer.for_people(',', formats)
-  line.write_row(cells)
-  line.take_text()
 }
 
 fn road_cell(bridge: Bridge) -> Text { bridge.place?.road else "" }
 
 fn milepost_cell(bridge: Bridge) -> Text {
   if bridge.place is some(place) { bridges.miles_text(place.milepost) } else { "" }
-}
-
-// A spreadsheet reads 9 A as it does 9 AM.
-fn looks_like_date(cell: Str) -> Bool {
-  ends_in_hour = cell.bytes is [.., '0'..='9', ' ', 'A' | 'a' | 'P' | 'p']
-  if ends_in_hour { has_only_date_words("{cell}M") } else { has_only_date_words(cell) }
-}
-
-const non_letters = ascii_set_where(c => not c.is_letter())
-
-// True if the cell has words, and they're all ones that a spreadsheet allows in a date or a time.
-fn has_only_date_words(cell: Str) -> Bool {
-  cell.bytes.any(c => c.is_letter())
-    and cell.split_in(non_letters).all(word => word.is_empty() or is_date_word(word.lower_ascii()))
-}
-
-const months: List<Text> = [
-  "january", "february", "march", "april", "may", "june", "july", "august", "september", "october",
-  "november", "december",
-]
-
-fn is_date_word(word: Str) -> Bool {
-  word is "am" | "pm" or word.size >= 3 and months.any(month => month.starts_with(word))
 }

@@ -7,8 +7,8 @@ pub data Conditions { speed_mph: Speed, lanes: Lanes, escorts: Escorts }
 
 pub data Stretch { conditions: Conditions, bridges: List<Bridge> } where bridges.size > 0
 
-pub fn Stretch.first_bridge(self) -> Str { @bridges[0].name }
-pub fn Stretch.last_bridge(self) -> Str { @bridges[@bridges.size - 1].name }
+pub fn Stretch.first_bridge(self) -> read Bridge { @bridges[0] }
+pub fn Stretch.last_bridge(self) -> read Bridge { @bridges[@bridges.size - 1] }
 
 // The allowed lanes from right to left, as in "1 or 2". A spreadsheet would take "1, 2" for a
 // date.
