@@ -1,7 +1,6 @@
 // Posts permits to a server that has little memory until it's full. However many it has accepted,
 // officers can read their pages, and the office can download the sheet, revoke a permit and
 // replace its admin.
-import exec
 import web
 import ./support/built
 
@@ -48,16 +47,14 @@ fn main() {
   check_status("OS-0", "IN FORCE")
   _ = office.post("/permits/OS-0/revoke", :empty)
 
-  _ = exec.stop(server, :kill, 0s)
-  server = built.start(memory_limit)
+  server = built.kill_and_restart(server, memory_limit)
   check_sheet(office, permit_count - 1)
   check_status("OS-0", "REVOKED")
   check_status("OS-{permit_count - 1}", "IN FORCE")
 
   // An intruder can't keep their place by filling the server.
-  _ = exec.stop(server, :kill, 0s)
-  server = built.start(memory_limit, admin: "office2")
+  server = built.kill_and_restart(server, memory_limit, admin: "office2")
   if built.can_log_in("admin") or built.has_access(office) { panic("the admin wasn't replaced") }
   check_sheet(built.session("office2"), permit_count - 1)
-  if exec.stop(server, :term, 10s) is not :exited(0) { panic("the server didn't stop cleanly") }
+  built.stop_cleanly(server)
 }

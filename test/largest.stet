@@ -1,8 +1,7 @@
 // Sends the largest permit that the limits allow through each route of the built server.
 import csv
-import exec
 import web
-import ./support/built { start }
+import ./support/built
 
 const most_bridges = 5_000
 const longest_name = 200
@@ -28,7 +27,7 @@ fn largest_permit(number: Str, bridge_count: Int) -> List<u8> {
 fn sheet_size(office: web.Client) -> Int { csv.rows(office.get("/stretches.csv").text(), ',').size }
 
 fn main() {
-  var server = start()
+  var server = built.start()
   (officer, office) = (built.officer(), built.office())
 
   _ = office.post("/permits", :bytes("application/json", largest_permit("OS-1", most_bridges)))
@@ -42,8 +41,7 @@ fn main() {
   }
 
   // The permit and the key are really on the disk.
-  _ = exec.stop(server, :kill, 0s)
-  server = start()
+  server = built.kill_and_restart(server)
   if officer.get("/permits/OS-1").text().count("<section>") != most_bridges {
     panic("the page lacks some stretches")
   }
@@ -57,12 +55,11 @@ fn main() {
   if sheet_size(office) != 1 + most_bridges { panic("the sheet lacks some stretches") }
 
   _ = office.post("/permits/OS-1/revoke", :empty)
-  _ = exec.stop(server, :kill, 0s)
-  server = start()
+  server = built.kill_and_restart(server)
   if not officer.get("/permits/OS-1").text().contains("<h1>REVOKED</h1>") {
     panic("the revocation is lost")
   }
 
   if sheet_size(office) != 1 { panic("the sheet lists a revoked permit") }
-  if exec.stop(server, :term, 10s) is not :exited(0) { panic("the server didn't stop cleanly") }
+  built.stop_cleanly(server)
 }

@@ -1,5 +1,4 @@
 // Makes the lookups that have the most answers and the longest pages, in the built server.
-import exec
 import json
 import web
 import ./support/built
@@ -41,11 +40,10 @@ fn check_lookup(milepost: Int, start: Str, heading: Str, sections: Int, bridges:
 fn main() {
   var server = built.start()
   _ = built.office().post("/permits", :bytes("application/json", shuttling_permit()))
-  _ = exec.stop(server, :kill, 0s)
-  server = built.start()
+  server = built.kill_and_restart(server)
 
   check_lookup(2, "<p>The route passes here 4999 times.</p>", "Between these bridges", 4_999, 9_998)
   check_lookup(3, "<p>The route passes here 2500 times.</p>", "At this bridge", 2_500, 2_500)
   check_lookup(5, "", "Nearest bridge on that road, 2 miles away", 2_500, 2_500)
-  if exec.stop(server, :term, 10s) is not :exited(0) { panic("the server didn't stop cleanly") }
+  built.stop_cleanly(server)
 }

@@ -1,13 +1,11 @@
-// Starts the built server on old_data/, which was saved by the program at commit 1b596a1. That
-// program added an admin for each new ADMIN_NAME, so the data has both admin and office2. It
-// also took names that can't be read, and OS-1 has three.
+// Starts the built server on data that was saved by the release at commit 1b596a1. That release
+// added an admin for each new ADMIN_NAME, so the data has both admin and office2. It also took
+// names that can't be read, and OS-1 has three.
 import csv
-import exec
-import io
 import web
 import ./support/built
 
-const old_data = embed "old_data/"
+const saved = embed "saved_by/1b596a1_before_admin_lockout/"
 const old_key = "key_71bb2a73f9ca7f9dc547979c303b51a3"
 
 fn old_page() -> Text { copy built.officer().get("/permits/OS-1").text() }
@@ -41,9 +39,7 @@ fn check_old_permit(office: web.Client) {
 }
 
 fn main() {
-  io.make_folders("data")
-  for (name, contents) in old_data { io.save("data/{name}", contents) }
-
+  built.restore_data(saved)
   var server = built.start(admin: "office2")
   clients = [built.session("admin"), built.session("office2"), built.with_token(old_key)]
   if not clients.all(client => built.has_access(client)) {
@@ -52,8 +48,7 @@ fn main() {
 
   check_old_permit(built.with_token(old_key))
 
-  _ = exec.stop(server, :kill, 0s)
-  server = built.start(admin: "office3")
+  server = built.kill_and_restart(server, admin: "office3")
   if built.can_log_in("admin")
       or built.can_log_in("office2")
       or clients.any(client => built.has_access(client)) {
@@ -63,8 +58,7 @@ fn main() {
   office = built.office("office3")
   check_old_permit(office)
   _ = office.post("/permits/OS-1/revoke", :empty)
-  _ = exec.stop(server, :kill, 0s)
-  server = built.start(admin: "office3")
+  server = built.kill_and_restart(server, admin: "office3")
   if not old_page().contains("<h1>REVOKED</h1>") { panic("the old permit wasn't revoked") }
-  if exec.stop(server, :term, 10s) is not :exited(0) { panic("the server didn't stop cleanly") }
+  built.stop_cleanly(server)
 }

@@ -1,10 +1,8 @@
-// Starts the built server on old_roads/, which was saved by the program at commit 80acdff. That
-// program took US 1-9 and US 19 for one road, and OS-19 has a bridge on each.
-import exec
-import io
+// Starts the built server on data that was saved by the release at commit 80acdff. That release
+// took US 1-9 and US 19 for one road, and OS-19 has a bridge on each.
 import ./support/built
 
-const old_roads = embed "old_roads/"
+const saved = embed "saved_by/80acdff_before_us_1_9/"
 
 fn check_lookup(typed: Str, road: Str, nearest: Str, miles: Int) {
   page = copy built.officer().get("/permits/OS-19?road={typed}&milepost=20").text()
@@ -18,14 +16,12 @@ fn check_lookup(typed: Str, road: Str, nearest: Str, miles: Int) {
 }
 
 fn main() {
-  io.make_folders("data")
-  for (name, contents) in old_roads { io.save("data/{name}", contents) }
-
+  built.restore_data(saved)
   server = built.start()
   for typed in ["US 19", "us-19", "US 1\u{200b}9"] { check_lookup(typed, "US 19", "Gulf", 10) }
   for typed in ["US 1-9", "us1 9", "US 1 \u{2013} 9"] {
     check_lookup(typed, "US 1-9", "Pulaski", 30)
   }
 
-  if exec.stop(server, :term, 10s) is not :exited(0) { panic("the server didn't stop cleanly") }
+  built.stop_cleanly(server)
 }

@@ -1,6 +1,7 @@
-// Starts the built server and signs in to it, with real sockets and files. A script begins in an
-// empty folder, with the server's path in PROGRAM and its address in URL.
+// Starts and stops the built server, and signs in to it, with real sockets and files. A script
+// begins in an empty folder, with the server's path in PROGRAM and its address in URL.
 import exec
+import io
 import json { Json }
 import settings
 import web
@@ -9,6 +10,12 @@ const password = "a long password"
 
 data Session is Json { token: Text }
 data Key is Json { key: Text }
+
+// Gives the server a copy of the files that an earlier release saved.
+pub fn restore_data(files: [(Str, [u8])]) {
+  io.make_folders("data")
+  for (name, contents) in files { io.save("data/{name}", contents) }
+}
 
 // Starts the server, and waits until it says that it's ready.
 pub fn start(memory_limit: Setting? = none, admin: Setting = "admin") -> exec.Child {
@@ -29,6 +36,20 @@ pub fn start(memory_limit: Setting? = none, admin: Setting = "admin") -> exec.Ch
   :started(server) = exec.start(program, options) else panic("the server didn't start")
   if Exec.stream(server, :output)?.next() is none { panic("the server didn't start") }
   server
+}
+
+// The new server has only what the old one had saved.
+pub fn kill_and_restart(
+  take server: exec.Child,
+  memory_limit: Setting? = none,
+  admin: Setting = "admin",
+) -> exec.Child {
+  _ = exec.stop(server, :kill, 0s)
+  start(memory_limit, admin)
+}
+
+pub fn stop_cleanly(take server: exec.Child) {
+  if exec.stop(server, :term, 10s) is not :exited(0) { panic("the server didn't stop cleanly") }
 }
 
 fn address() -> Url { settings.url("URL") else panic("URL isn't set") }
