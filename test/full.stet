@@ -3,20 +3,18 @@
 // replace its admin.
 import web
 import ./support/built
+import ./support/permits { Bridge }
 
 const memory_limit: Setting = "128M"
 const bridge_count = 100
 
 // No two neighbors match, so each bridge has a row in the sheet.
-fn post_permit(office: web.Client, number: Str) -> Int {
-  route = List.filled_by(bridge_count, i => {
-    "\{\"name\":\"I-80 over Mill Creek at mile {i}\",\"speed_mph\":{20 + i % 2},\"lanes\":[1,2],\"escorts\":0}"
-  })
-
-  permit = "\{\"number\":\"{number}\",\"expires_at\":\"9999-12-31T23:59:59Z\",\"route\":[{route.join(",")}]}"
-  request = web.Request { method: "POST", body: :bytes("application/json", permit) }
-  office.send("/permits", request).status() else panic("a post got no reply")
-}
+const route = List.filled_by(bridge_count, i => Bridge {
+  name: "I-80 over Mill Creek at mile {i}",
+  speed_mph: 20 + i % 2,
+  lanes: [1, 2],
+  escorts: 0,
+})
 
 fn check_sheet(office: web.Client, permit_count: Int) {
   sheet = office.request("/stretches.csv", web.Request { max_body: 1 << 30, timeout: 60s })
@@ -35,7 +33,7 @@ fn main() {
   var server = built.start(memory_limit), permit_count = 0
   office = built.office()
   loop {
-    status = post_permit(office, "OS-{permit_count}")
+    status = permits.post(office, permits.as_json("OS-{permit_count}", route))
     if status == 507 { break }
     if status != 201 { panic("a permit was refused") }
     permit_count += 1

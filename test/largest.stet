@@ -2,26 +2,44 @@
 import csv
 import web
 import ./support/built
+import ./support/permits { Bridge, all_lanes, most_bridges }
 
-const most_bridges = 5_000
 const longest_name = 200
 const longest_road = 40
 
-// No two neighbors match, no two bridges share a road, and each character of a name or a road takes
-// 12 bytes of JSON.
-fn largest_permit(number: Str, bridge_count: Int) -> List<u8> {
-  name = `\ud83c\udf09`.repeat(longest_name)
-  lanes = List.filled_by(32, i => "{i + 1}").join(",")
-  route = List.filled_by(bridge_count, i => {
-    road = `\ud83c\udf09`.repeat(longest_road - 1)
-      + "\\u{(0xd840 + i / 1_000).hex(4)}\\u{(0xdc00 + i % 1_000).hex(4)}"
-    place = "\"road\":\"{road}\",\"milepost\":9999.999"
-    "\{\"name\":\"{name}\",{place},\"speed_mph\":{200 - i % 2},\"lanes\":[{lanes}],\"escorts\":100}"
+// Each bridge's road ends in a different character.
+fn road_of(index: Int) -> Text {
+  last = Char.of(u32(0x20000 + index)) else panic("a road's last character doesn't exist")
+  "{"🌉".repeat(longest_road - 1)}{last}"
+}
+
+// No two neighbors match, and each character of a name or a road takes 12 bytes of JSON.
+fn largest_permit(number: Str, bridge_count: Int) -> Text {
+  route = List.filled_by(bridge_count, i => Bridge {
+    name: "🌉".repeat(longest_name),
+    road: road_of(i),
+    milepost: 9999.999,
+    speed_mph: 200 - i % 2,
+    lanes: all_lanes,
+    escorts: 100,
   })
 
-  concat([
-    "\{\"number\":\"{number}\",\"expires_at\":\"9999-12-31T23:59:59Z\",\"route\":[{route.join(",")}]}",
-  ])
+  with_surrogate_pairs(permits.as_json(number, route))
+}
+
+// Escapes each character above U+FFFF, as 🌉 is by \ud83c\udf09.
+fn with_surrogate_pairs(json: Str) -> Text {
+  var escaped = ""
+  for c in json.chars {
+    offset = Int(c) - 0x10000
+    if offset < 0 {
+      escaped.push_char(c)
+    } else {
+      escaped.add("\\u{(0xd800 + offset / 0x400).hex(4)}\\u{(0xdc00 + offset % 0x400).hex(4)}")
+    }
+  }
+
+  escaped
 }
 
 fn sheet_size(office: web.Client) -> Int { csv.rows(office.get("/stretches.csv").text(), ',').size }
@@ -30,13 +48,11 @@ fn main() {
   var server = built.start()
   (officer, office) = (built.officer(), built.office())
 
-  _ = office.post("/permits", :bytes("application/json", largest_permit("OS-1", most_bridges)))
-  too_long = web.Request {
-    method: "POST",
-    body: :bytes("application/json", largest_permit("OS-2", most_bridges + 1)),
+  if permits.post(office, largest_permit("OS-1", most_bridges)) != 201 {
+    panic("the largest permit was refused")
   }
 
-  if office.send("/permits", too_long).status() != 400 {
+  if permits.post(office, largest_permit("OS-2", most_bridges + 1)) != 400 {
     panic("a route over the limit wasn't refused")
   }
 
@@ -46,7 +62,7 @@ fn main() {
     panic("the page lacks some stretches")
   }
 
-  last_road = "🌉".repeat(longest_road - 1) + "\u{213e7}"
+  last_road = road_of(most_bridges - 1)
   lookup = officer.get("/permits/OS-1?road={last_road}&milepost=9999.999").text()
   if lookup.count("<option") != most_bridges or not lookup.contains("Stretch 5000 of 5000") {
     panic("the lookup lacks some roads, or its answer")

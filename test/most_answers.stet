@@ -1,25 +1,22 @@
 // Makes the lookups that have the most answers and the longest pages, in the built server.
-import json
 import web
 import ./support/built
-
-const most_bridges = 5_000
+import ./support/permits { Bridge, Miles, all_lanes, most_bridges }
 
 // A quote takes more of a page than any other character does.
 const name = "\"".repeat(200)
 const road = "\"".repeat(40)
 
 // Its mileposts are 1, 3, 1, 3 and so on.
-fn shuttling_permit() -> List<u8> {
-  lanes = List.filled_by(32, i => "{i + 1}").join(",")
-  route = List.filled_by(most_bridges, i => {
-    place = "\"road\":{json.quote(road)},\"milepost\":{1 + i % 2 * 2}"
-    "\{\"name\":{json.quote(name)},{place},\"speed_mph\":200,\"lanes\":[{lanes}],\"escorts\":100}"
+fn shuttling_route() -> List<Bridge> {
+  List.filled_by(most_bridges, i => Bridge {
+    name,
+    road,
+    milepost: Miles(1 + i % 2 * 2),
+    speed_mph: 200,
+    lanes: all_lanes,
+    escorts: 100,
   })
-
-  concat([
-    "\{\"number\":\"OS-1\",\"expires_at\":\"9999-12-31T23:59:59Z\",\"route\":[{route.join(",")}]}",
-  ])
 }
 
 fn check_lookup(milepost: Int, start: Str, heading: Str, sections: Int, bridges: Int) {
@@ -39,7 +36,10 @@ fn check_lookup(milepost: Int, start: Str, heading: Str, sections: Int, bridges:
 
 fn main() {
   var server = built.start()
-  _ = built.office().post("/permits", :bytes("application/json", shuttling_permit()))
+  if permits.post(built.office(), permits.as_json("OS-1", shuttling_route())) != 201 {
+    panic("the permit was refused")
+  }
+
   server = built.kill_and_restart(server)
 
   check_lookup(2, "<p>The route passes here 4999 times.</p>", "Between these bridges", 4_999, 9_998)
