@@ -19,7 +19,7 @@
 
 ### Posting and revoking
 - A permit's number is 1 to 40 capital letters, digits or hyphens, and a post or a revocation has to give it exactly.
-- A number is used once. Posting it again gets 409, even after a revocation or an expiry, unless the request repeats an `idempotency-key` within a day. A different post with that same key gets 409 too. The office corrects a permit by revoking it and posting another under a new number.
+- A number is used once. Posting it again gets 409, even after a revocation or an expiry, unless the request repeats an `idempotency-key` within a day. A different post with that `idempotency-key` gets 409 too. The office corrects a permit by revoking it and posting another under a new number.
 - A route has 0 to 5,000 bridges. Each has a name of up to 200 characters, a speed of 1 to 200 mph, at least one lane from 1 to 32, and 0 to 100 escorts. A missing or unknown field gets 400, so no condition is silently dropped.
 - The order of a bridge's lanes makes no difference, and a lane that's listed twice gets 400.
 - A name or a road may be in any script. It gets 400, which says which bridge it is, if it has nothing but spaces and invisible marks (Unicode's default-ignorable characters), has a control character other than a tab, a line feed or a carriage return, or has a mark that forces the text's direction (U+202A to U+202E, or U+2066 to U+2069).

@@ -38,8 +38,8 @@ test "a stranger can't post a permit" {
   with_server(() => { expect post_permit(anonymous(), "OS-1").status() == 401 })
 }
 
-// Each of the next two runs many times, with a crash, a power loss, a full disk or a failed sync at
-// each write in turn.
+// This runs many times, with a crash, a power loss, a full disk or a failed sync at each write in
+// turn.
 test "whatever fails, an acknowledged permit is kept and a retry succeeds" {
   with_server(() => {
     office = admin().with_header("idempotency-key", "k")
@@ -192,6 +192,20 @@ test "a name or a road that can't be read is told why" {
       ("Mill", "A\u{0}", "road: can't have a control character"),
       ("A\u{202e}", "I-80", "name: can't have a mark that forces its direction"),
       ("Mill", "A\u{202e}", "road: can't have a mark that forces its direction"),
+    ] {
+      expect_refusal(post_permit(office, "OS-1", [bridge(name, road, "10")]), "route[0].{message}")
+    }
+  })
+}
+
+test "a name or a road that's too long or blank is told that, whatever else is wrong with it" {
+  with_server(() => {
+    office = admin()
+    for (name, road, message) in [
+      ("\u{0}\u{202e}".repeat(101), "I-80", "name: must be 1 to 200 characters"),
+      ("Mill", "\u{0}\u{202e}".repeat(21), "road: can have at most 40 characters"),
+      ("\u{85}\u{202e}", "I-80", "name: can't be just spaces and invisible marks"),
+      ("Mill", "\u{85}\u{202e}", "road: can't be just spaces, hyphens and invisible marks"),
     ] {
       expect_refusal(post_permit(office, "OS-1", [bridge(name, road, "10")]), "route[0].{message}")
     }
